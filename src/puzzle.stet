@@ -1,0 +1,143 @@
+// A finished puzzle. The only way to make one is through a check of its rules, which finds the
+// echoes by reading the melody, and doesn't trust where they were planted.
+import ./motif { Disguise, Motif }
+import ./pitch { Pitch }
+import ./rhythm { Bar, Meter }
+import ./scale { Scale }
+
+pub type EchoCount = Size where it >= 1, "has to be at least 1"
+
+// What the teacher asks for.
+pub data Request {
+  motif: Motif,
+  learned: List<Disguise>,
+  echo_count: EchoCount,
+  near_miss_count: Size,
+  low: Pitch,
+  high: Pitch,
+  scale: Scale,
+  meter: Meter,
+}
+
+// The notes from `start` would be `echo`, but for the one at `wrong_note` within it.
+pub data NearMiss { start: Size, echo: List<Pitch>, wrong_note: Size }
+
+pub type Puzzle {
+  pub readonly request: Request,
+  pub readonly notes: List<Pitch>,
+  pub readonly bars: List<Bar>,  // The lengths of the notes, in the same order.
+  pub readonly echo_starts: List<Int>,
+  pub readonly near_misses: List<NearMiss>,
+}
+  // The list has each echo once, however many disguises fit it, and there are as many as stated.
+  claim @echo_starts == range_list(0, @notes.size)
+    .filter(start => is_echo(window(@notes, start, @request), @request))
+  claim @echo_starts.size == @request.echo_count
+  // Nothing else could be taken for an echo.
+  claim every start in 0..@notes.size {
+    if motif.has_shape(window(@notes, start, @request), @request.motif) {
+      is_echo(window(@notes, start, @request), @request)
+    }
+  }
+  claim every bar in @bars { rhythm.is_full(bar, @request.meter) }
+  claim @bars.sum(bar => bar.size) == @notes.size
+  claim every note in @notes { @request.low <= note <= @request.high }
+  claim @near_misses.size == @request.near_miss_count
+  claim every miss in @near_misses {
+    is_near(miss, window(@notes, miss.start, @request), @request)
+  }
+
+pub type BrokenRule = echo_count | look_alike | range | near_miss
+
+// The notes from `start` that the motif would cover, or none of them if the melody ends first.
+spec fn window(notes: [Pitch], start: Int, request: Request) -> [Pitch] {
+  end = start + request.motif.size
+  if start >= 0 and end <= notes.size { notes[start..end] } else { [] }
+}
+
+spec fn is_echo(notes: [Pitch], request: Request) -> Bool {
+  any disguise in request.learned { motif.wears(notes, disguise, request.motif) }
+}
+
+spec fn is_near(miss: NearMiss, notes: [Pitch], request: Request) -> Bool {
+  is_echo(miss.echo, request)
+    and not is_echo(notes, request)
+    and notes.size == miss.echo.size
+    and miss.wrong_note < notes.size
+    and every i in 0..notes.size { (notes[i] != miss.echo[i]) == (i == miss.wrong_note) }
+}
+
+// Returns the learned disguises that turn the motif into these notes.
+pub fn Request.disguises_of(self, notes: [Pitch]) -> List<Disguise> {
+  claim result == @learned.filter(disguise => motif.wears(notes, disguise, @motif))
+  claim result.is_empty() != is_echo(notes, self)
+
+  @learned.filter(disguise => motif.is_disguised(notes, disguise, @motif))
+}
+
+fn find_echoes(notes: [Pitch], request: Request) -> List<Int> {
+  claim if succeeds {
+    result
+      == range_list(0, notes.size).filter(start => is_echo(window(notes, start, request), request))
+  }
+
+  claim if succeeds {
+    every start in 0..notes.size {
+      if motif.has_shape(window(notes, start, request), request.motif) {
+        is_echo(window(notes, start, request), request)
+      }
+    }
+  }
+
+  var starts = List<Int>()
+  for start in 0..notes.size {
+    run = notes[start..].first_items(request.motif.size)
+    if not request.disguises_of(run).is_empty() {
+      starts.push(start)
+    } else if motif.resembles(run, request.motif) {
+      fail BrokenRule.look_alike
+    }
+  }
+
+  starts
+}
+
+fn NearMiss.is_in(self, notes: [Pitch], request: Request) -> Bool {
+  claim result == is_near(self, window(notes, @start, request), request)
+
+  size = request.motif.size
+  if @start > notes.size - size or @wrong_note >= size or request.disguises_of(@echo).is_empty() {
+    return false
+  }
+
+  run = notes[@start..@start + size]
+  for i, note in run {
+    if (note != @echo[i]) != (i == @wrong_note) { return false }
+  }
+
+  request.disguises_of(run).is_empty()
+}
+
+pub fn Puzzle.checked(
+  take request: Request,
+  take notes: List<Pitch>,
+  take bars: List<Bar>,
+  take near_misses: List<NearMiss>,
+) -> Puzzle {
+  proved require every bar in bars { rhythm.is_full(bar, request.meter) }
+  proved require bars.sum(bar => bar.size) == notes.size
+  claim if succeeds { result.request == old request and result.notes == old notes }
+
+  echo_starts = find_echoes(notes, request)
+  if echo_starts.size != request.echo_count { fail BrokenRule.echo_count }
+  if notes.any(note => note < request.low or note > request.high) { fail BrokenRule.range }
+  if near_misses.size != request.near_miss_count
+      or not near_misses.all(miss => miss.is_in(notes, request)) {
+    fail BrokenRule.near_miss
+  }
+
+  Puzzle { request, notes, bars, echo_starts, near_misses }
+}
+
+// Returns as many notes as the motif has, from `start`.
+pub fn Puzzle.run_at(self, start: Int) -> [Pitch] { @notes[start..start + @request.motif.size] }

@@ -1,0 +1,55 @@
+const lesson = Request {
+  motif: [10, 11, 12, 14, 11],
+  learned: [:higher, :backward],
+  echo_count: 1,
+  near_miss_count: 0,
+  low: 8,
+  high: 16,
+  scale: Scale { signature: 0 },
+  meter: :four_four,
+}
+
+const higher: List<Pitch> = [11, 12, 13, 15, 12]
+
+fn check(request: Request, notes: [Pitch], near_misses: List<NearMiss> = []) -> List<Int> {
+  Puzzle.checked(request, notes, notes.map(_ => [:whole]), near_misses).echo_starts
+}
+
+test "finds echoes at both ends, and ones that share a note" {
+  expect check(lesson, higher + [9]) == [0]
+  expect check(lesson, [9, 9] + higher) == [2]
+  expect check(Request { ..lesson, echo_count: 2 }, [11, 14, 12, 11, 10, 11, 12, 13, 15, 12])
+    == [0, 5]
+  expect check(Request { ..lesson, echo_count: 2 }, higher + [13, 14, 16, 13]) == [0, 4]
+}
+
+test "refuses too few echoes, or too many" {
+  expect check(lesson, []) fails :echo_count
+  expect check(lesson, higher + higher) fails :echo_count
+}
+
+test "refuses an unchanged copy, or one in a disguise that wasn't learned" {
+  expect check(lesson, higher + lesson.motif) fails :look_alike
+  expect check(lesson, higher + [14, 13, 12, 10, 13]) fails :look_alike
+}
+
+test "refuses a note outside the range" {
+  expect check(lesson, higher + [8, 16]) == [0]
+  expect check(lesson, higher + [each(7, 17)]) fails :range
+}
+
+test "disguises that make identical notes count as one" {
+  rising = Request { ..lesson, motif: [10, 11, 12, 13, 14], learned: Disguise.all }
+  expect check(rising, [14, 13, 12, 11, 10]) == [0]
+  expect rising.disguises_of([14, 13, 12, 11, 10]) == [:upside_down, :backward]
+}
+
+test "a near miss is wrong in one note, where it says" {
+  request = Request { ..lesson, near_miss_count: 1 }
+  miss = NearMiss { start: 5, echo: higher, wrong_note: 3 }
+  expect check(request, higher + [11, 12, 13, 14, 12], [miss]) == [0]
+  expect check(request, higher + [11, 12, 13, 14, 13], [miss]) fails :near_miss
+  expect check(request, higher + [11, 12, 14, 15, 12], [miss]) fails :near_miss
+  expect check(request, higher + [11, 12, 13, 14], [miss]) fails :near_miss
+  expect check(request, higher + [11, 12, 13, 14, 12]) fails :near_miss
+}
