@@ -1,0 +1,143 @@
+// Plants echoes and near misses in a melody.
+import random { Rng }
+import ./gap
+import ./motif { Disguise }
+import ./pitch { Pitch }
+import ./puzzle { NearMiss, Puzzle, Request }
+import ./rhythm
+
+pub type Refusal = motif_out_of_range | no_room(Disguise) | too_cramped
+
+type Plant = echo(Disguise) | near_miss(Disguise)
+
+// A plant's notes. For a near miss, they differ from `echo` at `wrong_note`.
+data Figure { notes: List<Pitch>, echo: List<Pitch>, wrong_note: Size? = none }
+
+// The melody so far. Its last `last_run` notes are the latest figure, or else the opening note.
+type Draft {
+  notes: List<Pitch>,
+  can_start_line: List<Bool>,
+  last_run: Size = 1,
+  near_misses: List<NearMiss> = [],
+}
+  claim @can_start_line.size == @notes.size
+
+// One try nearly always works, unless the range has only a few notes.
+const max_tries = 1000
+
+// Deals the disguises out in turn, so that each is used about as often as the others.
+fn deal(request: Request, edit rng: Rng) -> List<Plant> {
+  var turns = copy request.learned, plants = List<Plant>()
+  rng.shuffle(edit turns)
+  for i in 0..request.echo_count + request.near_miss_count {
+    disguise = turns[i % turns.size]
+    plants.push(if i < request.echo_count { :echo(disguise) } else { :near_miss(disguise) })
+  }
+
+  rng.shuffle(edit plants)
+  plants
+}
+
+fn draw_echo(disguise: Disguise, request: Request, edit rng: Rng) -> List<Pitch> {
+  rng.choice(motif.copies(request.motif, disguise, request.low, request.high))
+    else panic("every learned disguise fits the range")
+}
+
+// Moves one note of an echo by a step or two. Returns none if that's no good as a near miss.
+fn spoil(echo: [Pitch], request: Request, edit rng: Rng) -> Figure? {
+  at = rng.below(echo.size)
+  shifts = [-2, -1, -1, 1, 1, 2]
+  moved = echo[at] + shifts[rng.below(shifts.size)]
+  if moved < request.low or moved > request.high { return none }
+  var notes = copy echo
+  notes[at] = moved
+  if motif.resembles(notes, request.motif) { return none }
+  Figure { notes, echo, wrong_note: at }
+}
+
+fn draw_figure(plant: Plant, request: Request, edit rng: Rng) -> Figure? {
+  match plant {
+    :echo(disguise) => {
+      echo = draw_echo(disguise, request, edit rng)
+      Figure { notes: echo, echo }
+    }
+    :near_miss(disguise) => spoil(draw_echo(disguise, request, edit rng), request, edit rng)
+  }
+}
+
+// Returns the scale's nearest home note, or the note itself if the range has none.
+fn home_near(note: Pitch, request: Request) -> Pitch {
+  var homes = List<Pitch>()
+  for step in request.low..=request.high {
+    if pitch.letter_of(step) == request.scale.tonic() { homes.push(step) }
+  }
+
+  homes.min_by(home => (home - note).abs()) else note
+}
+
+// Adds a gap and then the run, and returns false if this try at the gap failed.
+fn Draft.lead_to(edit self, run: [Pitch], request: Request, edit rng: Rng) -> Bool {
+  min_size = rng.between(2, 5)
+  steps = gap.fill(@notes.last_items(@last_run), run, min_size, request, edit rng) else return false
+  @notes.extend(steps)
+  @notes.extend(run)
+
+  // A run stays on one line, so that it can be seen at a glance and has a single bracket.
+  @can_start_line.grow_by(steps.size + 1, true)
+  @can_start_line.grow_by(run.size - 1, false)
+  @last_run = run.size
+  true
+}
+
+fn Draft.plant(edit self, plant: Plant, request: Request, edit rng: Rng) {
+  for _ in 0..max_tries {
+    figure = draw_figure(plant, request, edit rng) else continue
+    if not @lead_to(figure.notes, request, edit rng) { continue }
+    if figure.wrong_note is some(wrong_note) {
+      @near_misses.push(NearMiss {
+        start: @notes.size - figure.notes.size,
+        echo: figure.echo,
+        wrong_note,
+      })
+    }
+
+    return
+  }
+
+  fail Refusal.too_cramped
+}
+
+fn Draft.go_home(edit self, request: Request, edit rng: Rng) {
+  home = home_near(@notes[@notes.size - 1], request)
+  for _ in 0..max_tries {
+    if @lead_to([home], request, edit rng) { return }
+  }
+
+  fail Refusal.too_cramped
+}
+
+// The same request and seed always give the same puzzle.
+pub fn compose(request: Request, seed: u64) -> Puzzle {
+  require not request.learned.is_empty()
+  claim if succeeds { result.request == request }
+
+  if request.motif.any(note => note < request.low or note > request.high) {
+    fail Refusal.motif_out_of_range
+  }
+
+  // Checked for all of them, so that a refusal doesn't depend on which ones the seed picks.
+  for disguise in request.learned {
+    if motif.copies(request.motif, disguise, request.low, request.high).is_empty() {
+      fail Refusal.no_room(disguise)
+    }
+  }
+
+  var rng = random.new(seed)
+  var draft = Draft { notes: [home_near(request.motif[0], request)], can_start_line: [true] }
+  for plant in deal(request, edit rng) { draft.plant(plant, request, edit rng) }
+  draft.go_home(request, edit rng)
+  bars = rhythm.draw(request.meter, draft.can_start_line, edit rng)
+  Puzzle.checked(request, draft.notes, bars, draft.near_misses) catch rule {
+    panic("the melody broke the rule on {rule.name}")
+  }
+}

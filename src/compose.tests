@@ -1,0 +1,140 @@
+import ./motif { Motif }
+import ./rhythm { Meter }
+import ./scale { Scale }
+
+const lesson = Request {
+  motif: [28, 29, 30, 32, 29],
+  learned: Disguise.all,
+  echo_count: 5,
+  near_miss_count: 3,
+  low: 26,
+  high: 35,
+  scale: Scale { signature: 0 },
+  meter: :four_four,
+}
+
+// The model reads a melody as a pupil would, by the moves from each note to the next.
+fn moves(notes: [Pitch]) -> List<Int> {
+  List.filled_by(notes.size - 1, i => notes[i + 1] - notes[i])
+}
+
+fn flipped(steps: [Int]) -> List<Int> { steps.map(step => -step) }
+
+fn pupil_names(notes: [Pitch], request: Request) -> List<Disguise> {
+  tune = request.motif
+  request.learned.filter(disguise => match disguise {
+    :higher => moves(notes) == moves(tune) and notes[0] > tune[0]
+    :upside_down => moves(notes) == flipped(moves(tune))
+    :backward => notes.reversed() == tune
+  })
+}
+
+fn looks_alike(notes: [Pitch], tune: [Pitch]) -> Bool {
+  [moves(tune), moves(tune).reversed()].any(
+    steps => moves(notes) == steps or moves(notes) == flipped(steps)
+  )
+}
+
+fn expect_fair(made: Puzzle, request: Request) {
+  notes = made.notes
+  size = request.motif.size
+  var starts = List<Int>(), names = List<Disguise>()
+  for start in 0..=notes.size - size {
+    run = notes[start..start + size]
+    if not looks_alike(run, request.motif) { continue }
+    expect not pupil_names(run, request).is_empty()
+    starts.push(start)
+    names.append(pupil_names(run, request))
+  }
+
+  expect starts == made.echo_starts and starts.size == request.echo_count
+  if request.echo_count >= request.learned.size {
+    expect request.learned.all(disguise => names.has(disguise))
+  }
+
+  expect notes.all(note => request.low <= note <= request.high)
+
+  expect made.near_misses.size == request.near_miss_count
+  for miss in made.near_misses {
+    expect not pupil_names(miss.echo, request).is_empty()
+    expect List
+        .filled_by(size, i => notes[miss.start + i] != miss.echo[i])
+        .count(differs => differs)
+      == 1
+    starts.push(miss.start)
+  }
+
+  starts.sort()
+  for i in 1..starts.size { expect starts[i] - starts[i - 1] >= size + 2 }
+  is_mid_figure = List.filled_by(notes.size, at => starts.any(start => start < at < start + size))
+  for i, move in moves(notes) { expect is_mid_figure[i + 1] or move.abs() <= 2 }
+
+  var line_start = 0
+  for line in made.bars.chunks(request.meter.bars_per_line) {
+    expect not is_mid_figure[line_start]
+    expect line.all(bar => bar.sum(length => length.eighths) == request.meter.beats * 2)
+    line_start += line.sum(bar => bar.size)
+  }
+
+  expect line_start == notes.size
+}
+
+type Few = Int where 0 <= it <= 8
+
+test "any motif with room above it makes a fair puzzle" (
+  tune: Motif,
+  first: Disguise,
+  others: List<Disguise>,
+  extra_echoes: Few,
+  near_miss_count: Few,
+  meter: Meter,
+  scale: Scale,
+  seed: u64,
+) {
+  bottom = tune.min() else panic("a motif has notes")
+  top = tune.max() else panic("a motif has notes")
+  request = Request {
+    motif: tune,
+    learned: Disguise.all.filter(disguise => disguise == first or others.has(disguise)),
+    echo_count: 1 + extra_echoes,
+    near_miss_count,
+    low: max(bottom - 2, 0),
+    high: min(top + 2, pitch.highest),
+    scale,
+    meter,
+  }
+
+  if top == pitch.highest and request.learned.has(:higher) {
+    expect compose(request, seed) fails :no_room(:higher)
+  } else {
+    expect_fair(compose(request, seed), request)
+  }
+}
+
+// Narrow motifs are the ones that are symmetric, and that gaps copy by accident.
+test "every motif of three pitches makes a fair puzzle in a range of four" {
+  size = each(5, 6)
+  for code in 0..Int(3).pow(size) {
+    tune: Motif = List.filled_by(size, i => Pitch(28 + code / Int(3).pow(i) % 3))
+    request = Request { ..lesson, motif: tune, low: 28, high: 31, meter: Meter.all[code % 3] }
+    expect_fair(compose(request, u64(code)), request)
+  }
+}
+
+test "a melody begins and ends on the scale's home note" (seed: u64) {
+  notes = compose(Request { ..lesson, scale: Scale { signature: 1 } }, seed).notes
+  expect notes.first() == 32 and notes.last() == 32
+}
+
+test "the seed decides the melody" {
+  expect compose(lesson, 1) == compose(lesson, 1)
+  expect compose(lesson, 1).notes != compose(lesson, 2).notes
+}
+
+test "says why a range won't do" {
+  expect compose(Request { ..lesson, low: 29 }, 1) fails :motif_out_of_range
+  expect compose(Request { ..lesson, high: 31 }, 1) fails :motif_out_of_range
+  expect compose(Request { ..lesson, high: 32 }, 1) fails :no_room(:higher)
+  flat = Request { ..lesson, motif: [9, 9, 9, 9, 9], learned: [:backward], low: 9, high: 9 }
+  expect compose(flat, 1) fails :too_cramped
+}
