@@ -1,0 +1,166 @@
+// Lays out the printed page, as SVG.
+import markup
+import ./glyphs
+import ./motif { Disguise }
+import ./puzzle { Puzzle, Request }
+import ./staff { Line, Staff }
+
+// The page is A4, at 30 units to 7 mm. It grows longer if the melody needs more room.
+const page_width = 900
+const min_page_height = 1273
+const margin = 55
+const line_width = page_width - 2 * margin
+const header_top = 150
+const footer_height = 70
+const between_lines = 44
+const legend_row_height = 40
+
+table explanation(disguise: Disguise) -> Str {
+  :higher      => "The same ups and downs, from a higher note."
+  :upside_down => "Ups go down and downs go up, from any note."
+  :backward    => "The very same notes, from last to first."
+}
+
+// A tiny tune, and what each disguise does to it, as the heights of its dots.
+const plain_sketch = [6, 2, -2, 2]
+
+table sketch(disguise: Disguise) -> [Int; 4] {
+  :higher      => [-3, -7, -11, -7]
+  :upside_down => [-2, 2, 6, 2]
+  :backward    => [2, -2, 2, 6]
+}
+
+// A label always goes with a color, so the page also works in black and white.
+table color(disguise: Disguise) -> Str {
+  :higher      => "#0b62b0"
+  :upside_down => "#c2410c"
+  :backward    => "#15803d"
+}
+
+fn staff_for(request: Request) -> Staff {
+  Staff { clef: staff.clef_for(request.low, request.high), scale: request.scale }
+}
+
+fn draw_sketch(heights: [Int], ink: Str) -> Html {
+  var marks = List<Html>()
+  for i, y in heights {
+    marks.push("<circle cx='{9 * i}' cy='{y}' r='2.6'/>")
+    if i > 0 {
+      marks.push("<line x1='{9 * (i - 1)}' y1='{heights[i - 1]}' x2='{9 * i}' y2='{y}'/>")
+    }
+  }
+
+  "<g fill='{ink}' stroke='{ink}'>{marks}</g>"
+}
+
+fn draw_legend_row(disguise: Disguise) -> Html {
+  ink = color(disguise)
+  """
+    {draw_sketch(plain_sketch, "#666")}
+    <path d="M35 1h11m-4 -3l4 3l-4 3" fill="none" stroke="#666"/>
+    {glyphs.at(54, 0, draw_sketch(sketch(disguise), ink))}
+    <text x="98" y="-3" font-weight="bold" fill="{ink}">{disguise.label}</text>
+    <text x="98" y="14" font-size="14">{explanation(disguise)}</text>
+    """
+}
+
+// Draws the motif beside the disguises to look for, and returns that with its height.
+fn draw_motif(request: Request) -> (Html, Int) {
+  line = staff_for(request).draw_pitches(request.motif, 330)
+  var legend = List<Html>()
+  for row, disguise in request.learned {
+    legend.push(glyphs.at(375, 32 + row * legend_row_height, draw_legend_row(disguise)))
+  }
+
+  middle = 24 - line.top
+  var names = List<Html>()
+  for at, note in request.motif {
+    names.push(
+      "<text x='{line.xs[at]}' y='{line.bottom + 14}'>{request.scale.spell(note).text()}</text>"
+    )
+  }
+
+  drawing: Html = """
+    <text font-weight="bold">The motif</text>
+    <g class="motif" transform="translate(0 {middle})">{line.marks}<g font-size="13" text-anchor="middle" fill="#555">{names}</g></g>
+    <text x="372" font-weight="bold">How it may be disguised</text>
+    {legend}
+    """
+  (drawing, max(middle + line.bottom + 14, 6 + request.learned.size * legend_row_height))
+}
+
+fn draw_task(request: Request) -> Html {
+  warning = if request.near_miss_count == 0 {
+    ""
+  } else {
+    " Beware of near misses, which have one wrong note."
+  }
+
+  """
+    <text font-size="18">This melody hides exactly <tspan font-weight="bold">{request.echo_count.with_noun("echo", "echoes")}</tspan> of the motif. Bracket each echo and name its disguise.</text>
+    <text y="23" font-size="14">Count steps on the staff, and ignore the rhythm and the bar lines.{warning}</text>
+    """
+}
+
+fn draw_melody(made: Puzzle) -> List<Line> {
+  meter = made.request.meter
+  var lines = List<Line>(), first = 0
+  for bars in made.bars.chunks(meter.bars_per_line) {
+    end = first + bars.sum(bar => bar.size)
+    lines.push(
+      staff_for(made.request).draw_bars(
+        made.notes[first..end],
+        bars,
+        line_width,
+        if first == 0 { meter } else { none },
+        is_last: end == made.notes.size,
+      )
+    )
+    first = end
+  }
+
+  lines
+}
+
+// Stacks the lines evenly, and returns them with their height.
+fn stack(lines: [Line]) -> (Html, Int) {
+  top = lines.map(line => line.top).min() else panic("a melody has a line")
+  bottom = lines.map(line => line.bottom).max() else panic("a melody has a line")
+  pitch = between_lines + bottom - top
+  var drawn = List<Html>()
+  for row, line in lines {
+    drawn.push(
+      "<g class='line' transform='translate(0 {(row + 1) * pitch - bottom})'>{line.marks}</g>\n"
+    )
+  }
+
+  (Html.join(drawn), lines.size * pitch)
+}
+
+fn draw_page(request: Request, seed: u64, subtitle: Html, lines: [Line]) -> Text {
+  (motif_drawing, motif_height) = draw_motif(request)
+  (melody, melody_height) = stack(lines)
+  task_top = header_top + motif_height + 44
+  melody_top = task_top + 30
+  height = max(melody_top + melody_height + footer_height, min_page_height)
+  range = "{request.scale.spell(request.low).text()}-{request.scale.spell(request.high).text()}"
+  svg: Html = """
+    <svg xmlns="http://www.w3.org/2000/svg" width="210mm" height="{height * 7 / 30}mm" viewBox="0 0 {page_width} {height}" font-family="Helvetica, Arial, Liberation Sans, sans-serif" font-size="15">
+    <rect width="{page_width}" height="{height}" fill="#fff"/>
+    <text x="{margin}" y="90" font-family="Georgia, Liberation Serif, serif" font-size="36" font-weight="bold">Find the Tune’s Echoes</text>
+    {glyphs.at(page_width - margin, 90, subtitle)}
+    <path d="M{margin} 112h{line_width}" stroke="#bbb"/>
+    {glyphs.at(margin, header_top, motif_drawing)}
+    {glyphs.at(margin, task_top, draw_task(request))}
+    {glyphs.at(margin, melody_top, melody)}
+    <text x="{margin}" y="{height - 40}" font-size="12" fill="#666">{request.scale.name()}, range {range}, seed {seed}</text>
+    </svg>
+    """
+  svg.xml() + "\n"
+}
+
+// The page for pupils. It shows the seed, so that the puzzle can be made again.
+pub fn worksheet(made: Puzzle, seed: u64) -> Text {
+  name: Html = `<text x="-250">Name</text><path d="M-202 2H0" stroke="#000"/>`
+  draw_page(made.request, seed, name, draw_melody(made))
+}

@@ -1,0 +1,33 @@
+import ./compose
+import ./scale { Scale }
+
+const lesson = Request {
+  motif: [28, 29, 30, 32, 29],
+  learned: [:higher, :backward],
+  echo_count: 5,
+  near_miss_count: 3,
+  low: 26,
+  high: 35,
+  scale: Scale { signature: 0 },
+  meter: :four_four,
+}
+
+test "the worksheet has every note and bar, and states the task" (seed: u64) {
+  made = compose.compose(lesson, seed)
+  svg = worksheet(made, seed)
+  expect svg.count("class='note ") == lesson.motif.size + made.notes.size
+  expect svg.count("class='bar'") == made.bars.size
+  expect svg.contains(">5 echoes<") and svg.contains("seed {seed}<")
+}
+
+test "the worksheet speaks only of what the puzzle has" {
+  svg = worksheet(compose.compose(Request { ..lesson, echo_count: 1, near_miss_count: 0 }, 1), 1)
+  expect svg.contains(">1 echo<") and svg.contains(">higher<") and svg.contains(">backward<")
+  expect not svg.contains("upside down") and not svg.contains("near miss")
+}
+
+test "a usual puzzle fits on A4, and a long one makes the page longer" {
+  expect worksheet(compose.compose(lesson, 1), 1).contains("height=\"297mm\"")
+  expect not worksheet(compose.compose(Request { ..lesson, echo_count: 30 }, 1), 1)
+    .contains("height=\"297mm\"")
+}
