@@ -143,7 +143,6 @@ fn draw_page(request: Request, seed: u64, subtitle: Html, lines: [Line]) -> Text
   task_top = header_top + motif_height + 44
   melody_top = task_top + 30
   height = max(melody_top + melody_height + footer_height, min_page_height)
-  range = "{request.scale.spell(request.low).text()}-{request.scale.spell(request.high).text()}"
   svg: Html = """
     <svg xmlns="http://www.w3.org/2000/svg" width="210mm" height="{height * 7 / 30}mm" viewBox="0 0 {page_width} {height}" font-family="Helvetica, Arial, Liberation Sans, sans-serif" font-size="15">
     <rect width="{page_width}" height="{height}" fill="#fff"/>
@@ -153,7 +152,7 @@ fn draw_page(request: Request, seed: u64, subtitle: Html, lines: [Line]) -> Text
     {glyphs.at(margin, header_top, motif_drawing)}
     {glyphs.at(margin, task_top, draw_task(request))}
     {glyphs.at(margin, melody_top, melody)}
-    <text x="{margin}" y="{height - 40}" font-size="12" fill="#666">{request.scale.name()}, range {range}, seed {seed}</text>
+    <text x="{margin}" y="{height - 40}" font-size="12" fill="#666">{request.scale.name()}, range {request.range_text()}, seed {seed}</text>
     </svg>
     """
   svg.xml() + "\n"

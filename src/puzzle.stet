@@ -5,7 +5,7 @@ import ./pitch { Pitch }
 import ./rhythm { Bar, Meter }
 import ./scale { Scale }
 
-pub type EchoCount = Size where it >= 1, "has to be at least 1"
+pub type EchoCount = Int where 1 <= it <= 1 << 56  // Any Size but 0.
 
 // What the teacher asks for.
 pub data Request {
@@ -65,6 +65,10 @@ spec fn is_near(miss: NearMiss, notes: [Pitch], request: Request) -> Bool {
     and notes.size == miss.echo.size
     and miss.wrong_note < notes.size
     and every i in 0..notes.size { (notes[i] != miss.echo[i]) == (i == miss.wrong_note) }
+}
+
+pub fn Request.range_text(self) -> Text {
+  "{@scale.spell(@low).text()}-{@scale.spell(@high).text()}"
 }
 
 // Returns the learned disguises that turn the motif into these notes.

@@ -1,0 +1,113 @@
+// The command line, and the request that it stands for.
+import cli
+import ./motif { Disguise, Motif }
+import ./pitch { Pitch, Spelling }
+import ./puzzle { EchoCount, Request }
+import ./rhythm
+import ./scale { Scale }
+
+// Hides a motif of five or six notes, such as C4 D4 E4 G4 D4, in a melody, and prints the puzzle
+// as an SVG page. If you name no disguise, it uses all three.
+pub data Options {
+  notes: List<Text>,      // the motif, where C4 is middle C, as in C4, F#4 or Bb3
+  higher: Bool,           // hide copies that are moved higher
+  upside_down: Bool,      // hide copies that are turned upside down
+  backward: Bool,         // hide copies that are played backward
+  echoes: EchoCount = 5,  // how many copies to hide
+  near_misses: Size = 3,  // how many copies to add that have one wrong note
+  range: Text?,           // such as C4-E5 (default: a little wider than the motif)
+  scale: Text?,           // such as G, Bb or Em (default: the simplest major scale that fits)
+  meter: Text = "4/4",    // 2/4, 3/4 or 4/4
+  seed: u64?,             // make the same puzzle again, by the number at the foot of its page
+  out: cli.File?,         // save the puzzle here, and don't print it
+}
+
+Options is cli.Cli {
+  notes as "NOTE",
+  range as "--range LOW-HIGH",
+  scale as "--scale NAME",
+  meter as "--meter TIME",
+  out as "-o --out"
+}
+
+pub type Mistake { pub message: Text }
+
+fn parse_note(text: Str) -> Spelling {
+  pitch.parse(text) else fail Mistake {
+    message: "\"{text}\" isn't a note: write a letter and an octave, such as C4, F#4 or Bb3",
+  }
+}
+
+fn parse_range(text: Str) -> List<Spelling> {
+  (first, some(second)) = text.cut('-')
+    else fail Mistake { message: "--range takes two notes, such as C4-E5" }
+  (low, high) = (parse_note(first), parse_note(second))
+  if low.pitch > high.pitch {
+    fail Mistake { message: "--range takes its lower note first" }
+  }
+
+  [low, high]
+}
+
+// Leaves two steps below the motif and three above, and at least an octave, so it has a home note.
+fn default_range(tune: Motif) -> (Pitch, Pitch) {
+  bottom = tune.min() else panic("a motif has notes")
+  top = tune.max() else panic("a motif has notes")
+  low = max(bottom - 2, 0)
+  (low, min(max(top + 3, low + pitch.steps_per_octave), pitch.highest))
+}
+
+// The staff shows no accidentals, so a typed note that isn't in the scale would be changed.
+fn choose_scale(name: Text?, notes: [Spelling]) -> Scale {
+  if name is not some(text) {
+    return scale.simplest_with(notes) else fail Mistake {
+      message: "no major or natural minor scale has all of {notes.map(note => note.text()).join(" ")}",
+    }
+  }
+
+  chosen = scale.parse(text) else fail Mistake {
+    message: "\"{text}\" isn't a scale with a key signature, such as G, Bb or Em",
+  }
+
+  if notes.first_where(note => not chosen.has(note)) is some(stray) {
+    fail Mistake {
+      message: "{stray.text()} isn't in {chosen.name()}, which has {chosen.spell(stray.pitch).text()}",
+    }
+  }
+
+  chosen
+}
+
+fn Options.names(self, disguise: Disguise) -> Bool {
+  match disguise {
+    :higher => @higher
+    :upside_down => @upside_down
+    :backward => @backward
+  }
+}
+
+pub fn Options.request(self) -> Request {
+  claim if succeeds {
+    result.echo_count == @echoes and result.near_miss_count == @near_misses
+  }
+
+  typed = @notes.join(" ").replace(",", " ").words().list().map(word => parse_note(word))
+  tune = Motif.of(typed.map(note => note.pitch)) else fail Mistake {
+    message: "a motif has five or six notes, such as C4 D4 E4 G4 D4, but this has {typed.size}",
+  }
+
+  ends: List<Spelling> = if @range is some(text) { parse_range(text) } else { [] }
+  (low, high) = if ends is [first, last] { (first.pitch, last.pitch) } else { default_range(tune) }
+  named = Disguise.all.filter(disguise => @names(disguise))
+  Request {
+    motif: tune,
+    learned: if named.is_empty() { Disguise.all } else { named },
+    echo_count: @echoes,
+    near_miss_count: @near_misses,
+    low,
+    high,
+    scale: choose_scale(@scale, typed + ends),
+    meter: rhythm.parse_meter(@meter)
+      else fail Mistake { message: "--meter has to be 2/4, 3/4 or 4/4" },
+  }
+}
