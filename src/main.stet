@@ -5,7 +5,7 @@ import system
 import ./compose { Refusal }
 import ./options { Options }
 import ./page
-import ./puzzle { Request }
+import ./puzzle { Puzzle, Request }
 
 const request_error = 2
 const output_error = 1
@@ -26,6 +26,21 @@ fn report(exit_code: u8, message: Str) -> u8 {
   io.report(exit_code, "echoes: {system.unquoted_line(message)}")
 }
 
+type SameFile { option: Text }
+
+// Two names can only be compared once the file exists, so this runs after the earlier one is saved.
+fn refuse_to_replace(earlier: Path?, path: Path, option: Str) {
+  if earlier is some(saved) and io.is_same_file(saved, path) { fail SameFile { option } }
+}
+
+fn write_all(given: Options, made: Puzzle, seed: u64) {
+  io.save_or_print(given.out?.path(), add => add(page.worksheet(made, seed)))
+  if given.key is some(file) {
+    refuse_to_replace(given.out?.path(), file.path(), "--key")
+    io.save_or_print(file.path(), add => add(page.answer_key(made, seed)))
+  }
+}
+
 fn main() -> u8 {
   given = cli.read<Options>("echoes") catch e { return cli.report(e) }
   request = given.request() catch mistake { return report(request_error, mistake.message) }
@@ -34,8 +49,11 @@ fn main() -> u8 {
     return report(request_error, explain(refusal, request))
   }
 
-  io.save_or_print(given.out?.path(), add => add(page.worksheet(made, seed))) catch e {
-    return report(output_error, "{e}")
+  write_all(given, made, seed) catch e {
+    return match e {
+      SameFile(same) => report(request_error, "{same.option} names the same file as another output")
+      io.Error(reason) => report(output_error, "{reason}")
+    }
   }
 
   0

@@ -80,3 +80,16 @@ test "reports a file that can't be saved" with scenarios {
     }
   })
 }
+
+test "saves the key, but never in place of the worksheet" with scenarios {
+  with_tool(() => {
+    worksheet = run_command("{tune} --seed 7 --key key.svg").stdout
+    expect read_file("key.svg")?.contains("Answer key") == true
+    expect run_command("{tune} --seed 7 -o both.svg --key ./both.svg") == CommandResult {
+      exit_code: 2,
+      stderr: "echoes: --key names the same file as another output\n",
+    }
+
+    expect read_file("both.svg") == worksheet
+  })
+}

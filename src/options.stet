@@ -20,6 +20,7 @@ pub data Options {
   meter: Text = "4/4",    // 2/4, 3/4 or 4/4
   seed: u64?,             // make the same puzzle again, by the number at the foot of its page
   out: cli.File?,         // save the puzzle here, and don't print it
+  key: cli.File?,         // also save the answer key, as SVG
 }
 
 Options is cli.Cli {

@@ -1,6 +1,7 @@
 // Lays out the printed page, as SVG.
 import markup
 import ./glyphs
+import ./key
 import ./motif { Disguise }
 import ./puzzle { Puzzle, Request }
 import ./staff { Line, Staff }
@@ -30,13 +31,6 @@ table sketch(disguise: Disguise) -> [Int; 4] {
   :backward    => [2, -2, 2, 6]
 }
 
-// A label always goes with a color, so the page also works in black and white.
-table color(disguise: Disguise) -> Str {
-  :higher      => "#0b62b0"
-  :upside_down => "#c2410c"
-  :backward    => "#15803d"
-}
-
 fn staff_for(request: Request) -> Staff {
   Staff { clef: staff.clef_for(request.low, request.high), scale: request.scale }
 }
@@ -54,7 +48,7 @@ fn draw_sketch(heights: [Int], ink: Str) -> Html {
 }
 
 fn draw_legend_row(disguise: Disguise) -> Html {
-  ink = color(disguise)
+  ink = key.color(disguise)
   """
     {draw_sketch(plain_sketch, "#666")}
     <path d="M35 1h11m-4 -3l4 3l-4 3" fill="none" stroke="#666"/>
@@ -162,4 +156,32 @@ fn draw_page(request: Request, seed: u64, subtitle: Html, lines: [Line]) -> Text
 pub fn worksheet(made: Puzzle, seed: u64) -> Text {
   name: Html = `<text x="-250">Name</text><path d="M-202 2H0" stroke="#000"/>`
   draw_page(made.request, seed, name, draw_melody(made))
+}
+
+// The same page for the teacher, with the answers marked.
+pub fn answer_key(made: Puzzle, seed: u64) -> Text {
+  marks = key.marks(made)
+  var lines = draw_melody(made), first = 0
+  for edit line in lines {
+    end = first + line.xs.size
+    for mark in marks[
+      marks.partition_point(each => each.start < first)..marks.partition_point(
+        each => each.start < end
+      )
+    ] {
+      heights = made.run_at(mark.start).map(note => staff_for(made.request).y(note))
+      drawing =
+        mark.draw(line.xs[mark.start - first..][..heights.size], heights, line.top, line.bottom)
+      line.marks.insert(0, drawing)  // Behind the notes.
+    }
+
+    first = end
+  }
+
+  draw_page(
+    made.request,
+    seed,
+    `<text text-anchor="end" font-size="24" font-weight="bold" fill="#b91c1c">Answer key</text>`,
+    lines,
+  )
 }

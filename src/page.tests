@@ -31,3 +31,10 @@ test "a usual puzzle fits on A4, and a long one makes the page longer" {
   expect not worksheet(compose.compose(Request { ..lesson, echo_count: 30 }, 1), 1)
     .contains("height=\"297mm\"")
 }
+
+test "the key has every mark, and the worksheet gives none away" (seed: u64) {
+  made = compose.compose(lesson, seed)
+  (pupil, teacher) = (worksheet(made, seed), answer_key(made, seed))
+  expect teacher.count("class=\"echo\"") == 5 and teacher.count("class=\"near-miss\"") == 3
+  expect not pupil.contains("class=\"echo\"") and not pupil.contains("class=\"near-miss\"")
+}

@@ -1,0 +1,32 @@
+import ./pitch { Pitch }
+import ./puzzle { NearMiss, Request }
+import ./scale { Scale }
+
+test "numbers the echoes in order, and gives identical disguises one bracket" {
+  request = Request {
+    motif: [10, 11, 12, 13, 14],
+    learned: Disguise.all,
+    echo_count: 3,
+    near_miss_count: 1,
+    low: 8,
+    high: 16,
+    scale: Scale { signature: 0 },
+    meter: :four_four,
+  }
+
+  runs: List<List<Pitch>> = [
+    [12, 13, 14, 15, 16],
+    [14, 13, 12, 11, 10],
+    [11, 12, 14, 14, 15],
+    [12, 11, 10, 9, 8],
+  ]
+  notes = runs.flat_map(run => run + [run[4]])
+  miss = NearMiss { start: 12, echo: [11, 12, 13, 14, 15], wrong_note: 2 }
+  made = Puzzle.checked(request, notes, notes.map(_ => [:whole]), [miss])
+  expect marks(made).map(mark => "{mark.start}: {mark.labels.join(" ")}") == [
+    "0: 1. higher by 2 steps",
+    "6: 2. upside down = backward",
+    "12: near miss (higher)",
+    "18: 3. upside down",
+  ]
+}
