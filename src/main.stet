@@ -6,6 +6,7 @@ import ./compose { Refusal }
 import ./options { Options }
 import ./page
 import ./puzzle { Puzzle, Request }
+import ./sound
 
 const request_error = 2
 const output_error = 1
@@ -39,6 +40,12 @@ fn write_all(given: Options, made: Puzzle, seed: u64) {
     refuse_to_replace(given.out?.path(), file.path(), "--key")
     io.save_or_print(file.path(), add => add(page.answer_key(made, seed)))
   }
+
+  if given.sound is some(file) {
+    refuse_to_replace(given.out?.path(), file.path(), "--sound")
+    refuse_to_replace(given.key?.path(), file.path(), "--sound")
+    io.save_or_print(file.path(), add => sound.write_wav(made, add))
+  }
 }
 
 fn main() -> u8 {
@@ -52,6 +59,7 @@ fn main() -> u8 {
   write_all(given, made, seed) catch e {
     return match e {
       SameFile(same) => report(request_error, "{same.option} names the same file as another output")
+      sound.TooLong(_) => report(request_error, "the melody is too long for a WAV file")
       io.Error(reason) => report(output_error, "{reason}")
     }
   }

@@ -1,5 +1,5 @@
 // These tests run the real main on a simulated machine.
-import server/scenarios { CommandResult, read_file, run_command }
+import server/scenarios { CommandResult, read_file, read_file_bytes, run_command }
 
 const tune = "C4 D4 E4 G4 D4"
 
@@ -91,5 +91,18 @@ test "saves the key, but never in place of the worksheet" with scenarios {
     }
 
     expect read_file("both.svg") == worksheet
+  })
+}
+
+test "saves the sound, but never in place of a page" with scenarios {
+  with_tool(() => {
+    short = "{tune} --echoes 1 --near-misses 0 -o out.svg --key key.svg"
+    expect run_command("{short} --sound tune.wav") == CommandResult {}
+    wav = read_file_bytes("tune.wav") else panic("no sound was saved")
+    expect wav.starts_with("RIFF") and wav.le32(4) == u32(wav.size - 8)
+    for name in ["out.svg", "key.svg"] {
+      expect run_command("{short} --sound {name}").exit_code == 2
+      expect read_file(name)?.starts_with("<svg ") == true
+    }
   })
 }

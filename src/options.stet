@@ -21,6 +21,7 @@ pub data Options {
   seed: u64?,             // make the same puzzle again, by the number at the foot of its page
   out: cli.File?,         // save the puzzle here, and don't print it
   key: cli.File?,         // also save the answer key, as SVG
+  sound: cli.File?,       // also save the motif and the melody, as WAV
 }
 
 Options is cli.Cli {
