@@ -13,7 +13,8 @@ const margin = 55
 const line_width = page_width - 2 * margin
 const header_top = 150
 const footer_height = 70
-const between_lines = 44
+const min_between_lines = 44  // Enough for a bracket with two rows of labels.
+const max_between_lines = 84
 const legend_row_height = 40
 
 table explanation(disguise: Disguise) -> Str {
@@ -23,12 +24,12 @@ table explanation(disguise: Disguise) -> Str {
 }
 
 // A tiny tune, and what each disguise does to it, as the heights of its dots.
-const plain_sketch = [6, 2, -2, 2]
+const plain_sketch = [7, -7, -3, 1]
 
 table sketch(disguise: Disguise) -> [Int; 4] {
-  :higher      => [-3, -7, -11, -7]
-  :upside_down => [-2, 2, 6, 2]
-  :backward    => [2, -2, 2, 6]
+  :higher      => [0, -14, -10, -6]
+  :upside_down => [-7, 7, 3, -1]
+  :backward    => [1, -3, -7, 7]
 }
 
 fn staff_for(request: Request) -> Staff {
@@ -116,26 +117,27 @@ fn draw_melody(made: Puzzle) -> List<Line> {
   lines
 }
 
-// Stacks the lines evenly, and returns them with their height.
-fn stack(lines: [Line]) -> (Html, Int) {
+// Stacks the lines evenly, spread out if there's room, and returns them with their height.
+fn stack(lines: [Line], room: Int) -> (Html, Int) {
   top = lines.map(line => line.top).min() else panic("a melody has a line")
   bottom = lines.map(line => line.bottom).max() else panic("a melody has a line")
-  pitch = between_lines + bottom - top
+  between_lines = (room / lines.size - (bottom - top)).clamp(min_between_lines, max_between_lines)
+  spacing = between_lines + bottom - top
   var drawn = List<Html>()
   for row, line in lines {
     drawn.push(
-      "<g class='line' transform='translate(0 {(row + 1) * pitch - bottom})'>{line.marks}</g>\n"
+      "<g class='line' transform='translate(0 {(row + 1) * spacing - bottom})'>{line.marks}</g>\n"
     )
   }
 
-  (Html.join(drawn), lines.size * pitch)
+  (Html.join(drawn), lines.size * spacing)
 }
 
 fn draw_page(request: Request, seed: u64, subtitle: Html, lines: [Line]) -> Text {
   (motif_drawing, motif_height) = draw_motif(request)
-  (melody, melody_height) = stack(lines)
   task_top = header_top + motif_height + 44
   melody_top = task_top + 30
+  (melody, melody_height) = stack(lines, min_page_height - footer_height - melody_top)
   height = max(melody_top + melody_height + footer_height, min_page_height)
   svg: Html = """
     <svg xmlns="http://www.w3.org/2000/svg" width="210mm" height="{height * 7 / 30}mm" viewBox="0 0 {page_width} {height}" font-family="Helvetica, Arial, Liberation Sans, sans-serif" font-size="15">

@@ -1,7 +1,7 @@
 // Sets a number of notes to a rhythm, in whole lines of full bars.
 import random { Rng }
 
-// A line gets about `notes_per_line` notes at most, which leaves most of them quarter notes.
+// A line gets about `notes_per_line` notes at most, which leaves room to read them.
 pub table Meter | beats: Int | bars_per_line: Int | notes_per_line: Int {
   two_four      | 2          | 8                  | 22
   three_four    | 3          | 4                  | 15

@@ -100,7 +100,7 @@ fn Line.add_head(edit self, x: Int, y: Int, length: Length) {
   }
 
   @xs.push(x)
-  @reach(y - step_height)
+  @reach(y - 2 * step_height)  // Room for a dot, or the key's ring.
   @reach(y + step_height)
 }
 
