@@ -13,3 +13,17 @@
 5. Every note stays in the chosen range.
 6. A near miss differs from an echo by exactly one note.
 7. The notes between the hidden copies are singable: none is more than a third from its neighbors.
+
+## Other rules
+- The learned disguises take turns, so each appears if there are enough echoes. There's at least one echo.
+- An echo or a near miss that was planted stays on one line, with at least two notes between it and the next.
+- A near miss has one note moved by a step or two. The gaps may make more near misses by chance, which the key doesn't mark.
+- A motif that reads the same backward is its own backward echo, so there an unchanged copy does count.
+- The motif has to fit in the range, and so does each learned disguise. The default range runs from two steps below the motif to three above, and is at least an octave, within C0 to B9.
+- In a range of one or two notes, some motifs can't avoid accidental copies. The program gives up after 1,000 tries at one gap, and asks for a wider range.
+- The staff has a key signature and no other accidentals. So the motif and the range's ends have to be spelled as in one major or natural minor scale.
+- The melody begins and ends on the scale's home note, if the range has one. Each line ends on a note that fills its bar.
+- The clef is bass if the middle of the range is below middle C, and otherwise treble.
+- The page is A4, which holds about eight echoes and near misses in 3/4, and twelve in 4/4. A longer melody makes one longer page.
+- The sound is the motif, a rest and then the melody, at 90 beats a minute. One that's too long for WAV (13 hours) is refused.
+- The worksheet is written first, then the key, then the sound. If one fails, or names the same file as an earlier one, the earlier ones stay.
