@@ -9,6 +9,8 @@ import subprocess
 import wave
 import xml.etree.ElementTree as xml
 
+import ink
+
 SVG = "{http://www.w3.org/2000/svg}"
 TREBLE, BASS = "B4", "D3"  # The note on each clef's middle line.
 EIGHTHS = dict(eighth=1, quarter=2, dotted_quarter=3, half=4, dotted_half=6, whole=8)
@@ -69,6 +71,7 @@ def check(typed, low, high, clef, beats, count, learned, *options):
         [os.environ["PROGRAM"], typed, "--range", f"{low}-{high}", "--meter", f"{beats}/4",
          "--echoes", str(count), "--out", "page.svg", "--key", "key.svg", *flags, *options],
         check=True)
+    ink.read("page.svg"), ink.read("key.svg")  # All of the ink is on the page, in separate staves.
     page, key = xml.parse("page.svg").getroot(), xml.parse("key.svg").getroot()
     motif = [note for _, note, _ in heads(of_class(page, "motif")[0], clef)]
     assert motif == [step(name) for name in typed.split()]
