@@ -101,7 +101,24 @@ class Shape:
         self.color = style["fill" if self.is_filled or text is not None else "stroke"]
 
     def __repr__(self):
-        return f"<{self.text or self.color} {self.width:.1f}x{self.height:.1f} at {self.x:.1f},{self.y:.1f}>"
+        return f"<{self.text or self.color} from {self.left:.1f},{self.top:.1f}>"
+
+    def covers(self, x, y):
+        """Whether the fill puts ink on this point."""
+        winding = 0
+        for outline in self.outlines:
+            for a, b in zip(outline, outline[1:] + outline[:1]):
+                if (a.imag <= y) != (b.imag <= y):
+                    crossing = a.real + (y - a.imag) / (b.imag - a.imag) * (b.real - a.real)
+                    winding += (crossing > x) * (1 if b.imag > a.imag else -1)
+        return winding % 2 == 1 if self.style.get("fill-rule") == "evenodd" else winding != 0
+
+    def surrounds(self, x, y):
+        """Whether this point is blank, and has ink on all four sides."""
+        reach = [quarter / 4 for quarter in range(int(4 * max(self.width, self.height)))]
+        return not self.covers(x, y) and all(
+            any(self.covers(x + dx * far, y + dy * far) for far in reach)
+            for dx, dy in [(1, 0), (-1, 0), (0, 1), (0, -1)])
 
 
 def read(path):

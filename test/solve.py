@@ -1,41 +1,28 @@
 #!/usr/bin/env python3
-"""Solves the built program's worksheets from where the notes are drawn, and compares the key and
-the sound with that. It runs in an empty folder."""
+"""Solves the built program's worksheets from their ink, and compares the key and the sound with
+that. It runs in an empty folder."""
 import math
 import os
-import re
 import struct
 import subprocess
 import wave
-import xml.etree.ElementTree as xml
 
 import ink
+from notation import Staff, step
 
-SVG = "{http://www.w3.org/2000/svg}"
-TREBLE, BASS = "B4", "D3"  # The note on each clef's middle line.
-EIGHTHS = dict(eighth=1, quarter=2, dotted_quarter=3, half=4, dotted_half=6, whole=8)
 ALL = ["higher", "upside down", "backward"]
-
-
-def step(name):
-    return 7 * int(name[-1]) + "CDEFGAB".index(name[0])
 
 
 def moves(notes):
     return [b - a for a, b in zip(notes, notes[1:])]
 
 
-def of_class(parent, name):
-    return [each for each in parent.iter() if each.get("class", "").split()[:1] == [name]]
-
-
-def heads(line, clef):
-    """Returns each note's x, step and length in eighths."""
-    found = []
-    for note in of_class(line, "note"):
-        x, y = map(int, re.findall(r"-?\d+", note.get("transform")))
-        found.append((x, step(clef) - y // 5, EIGHTHS[note.get("class").split()[1]]))
-    return found
+class Page:
+    def __init__(self, path):
+        staves, others = ink.read(path)
+        self.motif, *self.lines = [Staff(shapes) for shapes in staves]
+        self.melody = [note for line in self.lines for note in line.notes]
+        self.words = [shape.text for shape in others if shape.text]
 
 
 def solve(notes, motif):
@@ -50,51 +37,59 @@ def solve(notes, motif):
     return answers
 
 
-def read_brackets(lines, clef, size):
+def read_brackets(lines, size):
     answers, first = {}, 0
     for line in lines:
-        xs = [x for x, _, _ in heads(line, clef)]
-        for echo in of_class(line, "echo"):
-            left, _, _, right, _ = map(int, re.findall(r"-?\d+", echo.find(SVG + "path").get("d")))
-            inside = [at for at, x in enumerate(xs) if left < x < right]
+        for bracket in line.colored:
+            if bracket.is_filled or bracket.text or "stroke-dasharray" in bracket.style:
+                continue
+            inside = [at for at, note in enumerate(line.notes)
+                      if bracket.left < note.head.x < bracket.right]
             assert len(inside) == size and first + inside[0] not in answers
-            label = " ".join(text.text for text in echo.iter(SVG + "text"))
+            label = " ".join(each.text for each in line.colored
+                             if each.text and bracket.left < each.x < bracket.right)
             answers[first + inside[0]] = [name for name in ALL if name in label]
-        first += len(xs)
+        first += len(line.notes)
     return answers
 
 
+def check_bars(lines, beats):
+    assert [line.meter for line in lines] == [f"{beats}/4"] + [None] * (len(lines) - 1)
+    assert [line.is_final for line in lines] == [False] * (len(lines) - 1) + [True]
+    for line in lines:
+        xs = [note.head.x for note in line.notes]
+        bars = [[note.eighths for note in line.notes if left < note.head.x < right]
+                for left, right in zip([0] + line.bar_xs, line.bar_xs)]
+        assert all(sum(bar) == 2 * beats and min(bar) > 0 for bar in bars), bars
+        assert len(bars[-1]) == 1, "a line has to end on a note that fills its bar"
+        assert xs[-1] < line.bar_xs[-1] and min(moves(xs)) >= 15
+
+
 def check(typed, low, high, clef, beats, count, learned, *options):
-    """Makes a puzzle and checks it, and returns the steps and lengths of its melody."""
+    """Makes a puzzle and checks it, and returns its worksheet. `clef` is the one to expect."""
+    print(typed, low, high, beats, count, learned, *options)
     flags = ["--" + name.replace(" ", "-") for name in learned]
     subprocess.run(
         [os.environ["PROGRAM"], typed, "--range", f"{low}-{high}", "--meter", f"{beats}/4",
          "--echoes", str(count), "--out", "page.svg", "--key", "key.svg", *flags, *options],
         check=True)
-    ink.read("page.svg"), ink.read("key.svg")  # All of the ink is on the page, in separate staves.
-    page, key = xml.parse("page.svg").getroot(), xml.parse("key.svg").getroot()
-    motif = [note for _, note, _ in heads(of_class(page, "motif")[0], clef)]
-    assert motif == [step(name) for name in typed.split()]
-    assert f"exactly {count:,} echo" in "".join(page.itertext())
+    page, key = Page("page.svg"), Page("key.svg")
+    for sheet in page, key:
+        assert [note.name for note in sheet.motif.notes] == typed.split()
+        assert any(f"exactly {count:,} echo" in words for words in sheet.words)
+        for staff in [sheet.motif] + sheet.lines:
+            assert staff.clef == clef and staff.signature == page.motif.signature
+        check_bars(sheet.lines, beats)
 
-    melody = []
-    for line in of_class(page, "line"):
-        drawn = heads(line, clef)
-        ends = [0] + [int(bar.get("x1")) for bar in of_class(line, "bar")]
-        for left, right in zip(ends, ends[1:]):
-            assert sum(length for x, _, length in drawn if left < x < right) == 2 * beats
-        assert drawn[-1][0] < ends[-1] and min(moves([x for x, _, _ in drawn])) >= 15
-        melody += drawn
-    notes = [note for _, note, _ in melody]
+    motif, notes = ([note.step for note in each] for each in (page.motif.notes, page.melody))
     assert step(low) <= min(notes) and max(notes) <= step(high)
 
     answers = {start: [name for name in names if name in learned]
                for start, names in solve(notes, motif).items()}
     assert len(answers) == count and all(answers.values())
-    key_lines = of_class(key, "line")
-    assert melody == [head for line in key_lines for head in heads(line, clef)]
-    assert read_brackets(key_lines, clef, len(motif)) == answers
-    return [(note, length) for _, note, length in melody]
+    assert key.melody == page.melody
+    assert read_brackets(key.lines, len(motif)) == answers
+    return page
 
 
 def strength(samples, key_number):
@@ -105,7 +100,8 @@ def strength(samples, key_number):
 
 def check_sound():
     typed = "G4 F#4 D4 E4 B4"
-    melody = check(typed, "D4", "E5", TREBLE, 3, 2, ALL, "--sound", "tune.wav", "--seed", "1")
+    page = check(typed, "D4", "E5", "treble", 3, 2, ALL, "--sound", "tune.wav", "--seed", "1")
+    melody = [(note.step, note.eighths) for note in page.melody]
     g_major = [0, 2, 4, 6, 7, 9, 11]
     with wave.open("tune.wav") as sound:
         assert sound.getparams()[:3] == (1, 2, 44100)
@@ -119,15 +115,35 @@ def check_sound():
         assert sound.readframes(1) == b""
 
 
+def check_signatures():
+    """Tries every scale in both clefs, and on both sides of where the clef changes."""
+    majors = "Cb Gb Db Ab Eb Bb F C G D A E B F# C#".split()
+    minors = "Ab Eb Bb F C G D A E B F# C# G# D# A#".split()
+    for sharps, major, minor in zip(range(-7, 8), majors, minors):
+        signature = {letter: "#" for letter in "FCGDAEB"[:max(sharps, 0)]}
+        signature |= {letter: "b" for letter in "BEADGCF"[:max(-sharps, 0)]}
+        for clef, home, mode, ends in [("treble", major, "major", "F3 G4"),
+                                       ("bass", minor, "minor", "F3 F4")]:
+            low, high, *typed = [letter + signature.get(letter, "") + octave
+                                 for letter, octave in f"{ends} C4 D4 B3 E4 A3".split()]
+            scale = home + ("m" if mode == "minor" else "")
+            page = check(" ".join(typed), low, high, clef, 2 + sharps % 3, 3, ALL,
+                         "--scale", scale, "--seed", "1")
+            assert page.motif.signature == signature
+            assert page.melody[0].name[:-1] == home == page.melody[-1].name[:-1]
+            assert f"{home} {mode}, range {low}-{high}, seed 1" in page.words
+
+
 for number in range(10):
     seed = ["--seed", str(number)]
-    check("C4 D4 E4 G4 D4", "C4", "E5", TREBLE, 4, 5, ALL, *seed)
-    check("Eb3 F3 G3 Ab3 Bb3", "Bb2", "C4", BASS, 2, 7, ALL, *seed)  # Backward is upside down.
-    check("E4 G4 C5 C5 G4 E4", "E4", "C5", TREBLE, 3, 3, ["backward"], *seed)  # A palindrome.
-    check("A4 A4 A4 A4 A4", "G4", "B4", TREBLE, 4, 4, ["higher", "upside down"], *seed)
-    check("C#4 D#4 E#4 D#4 B#4 A#4", "C#4", "C#5", TREBLE, 2, 9, ["upside down"], *seed)
-    check("C0 B9 C0 D5 A9", "C0", "B9", TREBLE, 3, 1, ["upside down", "backward"], *seed)
+    check("C4 D4 E4 G4 D4", "C4", "E5", "treble", 4, 5, ALL, *seed)
+    check("Eb3 F3 G3 Ab3 Bb3", "Bb2", "C4", "bass", 2, 7, ALL, *seed)  # Backward is upside down.
+    check("E4 G4 C5 C5 G4 E4", "E4", "C5", "treble", 3, 3, ["backward"], *seed)  # A palindrome.
+    check("A4 A4 A4 A4 A4", "G4", "B4", "treble", 4, 4, ["higher", "upside down"], *seed)
+    check("C#4 D#4 E#4 D#4 B#4 A#4", "C#4", "C#5", "treble", 2, 9, ["upside down"], *seed)
+    check("C0 B9 C0 D5 A9", "C0", "B9", "treble", 3, 1, ["upside down", "backward"], *seed)
+check_signatures()
 check_sound()
 
 # There's no limit on the size. This one is some hundreds of pages long.
-check("C4 D4 E4 F4 G4", "A3", "E5", TREBLE, 4, 2000, ALL, "--near-misses", "2000", "--seed", "1")
+check("C4 D4 E4 F4 G4", "A3", "E5", "treble", 4, 2000, ALL, "--near-misses", "2000", "--seed", "1")
