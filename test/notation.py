@@ -68,11 +68,21 @@ class Note:
     head: Shape = dataclasses.field(compare=False)
 
 
+@dataclasses.dataclass
+class Bracket:
+    """Notes are given by their place on the staff, counted from 0."""
+    notes: list[int]
+    ringed: list[int]
+    label: str
+    is_dashed: bool
+
+
 class Staff:
-    """Music is black, and every black shape has to mean something. `colored` has the rest."""
+    """Music is black and the key's marks are colored. Every shape has to mean something."""
 
     def __init__(self, shapes):
-        self.colored = [shape for shape in shapes if shape.color != BLACK]
+        is_music = [shape.color == BLACK for shape in shapes if not shape.text]
+        assert is_music == sorted(is_music), "a mark is drawn over the notes"
         self.unread = sorted((each for each in shapes if each.color == BLACK), key=lambda s: s.x)
         assert not any("opacity" in shape.style for shape in self.unread)
 
@@ -92,6 +102,13 @@ class Staff:
         self.bar_xs = [bar.x for bar in self.take(lambda s: is_upright(s) and self.is_across(s))]
         self.is_final = bool(self.take(lambda s: self.is_across(s) and s.right == self.right))
         assert not self.unread, f"stray ink: {self.unread}"
+
+        self.unread = sorted((each for each in shapes if each.color != BLACK), key=lambda s: s.x)
+        self.captions = [each.text for note in self.notes for each in self.take(
+            lambda s: s.text and is_near(s.x, note.head.x) and s.y > note.head.bottom + SPACE)]
+        self.brackets = [self.read_bracket(stroke)
+                         for stroke in self.take(lambda s: not s.is_filled and not s.text)]
+        assert not self.unread, f"stray marks: {self.unread}"
 
     def take(self, test):
         taken = [shape for shape in self.unread if test(shape)]
@@ -162,3 +179,28 @@ class Staff:
         octave, letter = divmod(self.middle_step + height, 7)
         name = f"{LETTERS[letter]}{self.signature.get(LETTERS[letter], '')}{octave}"
         return Note(name, step(name), EIGHTHS[look], head)
+
+    def read_bracket(self, stroke):
+        def take_within(test):
+            return self.take(lambda shape: stroke.left < shape.x < stroke.right and test(shape))
+
+        inside = [at for at, note in enumerate(self.notes)
+                  if stroke.left < note.head.right and note.head.left < stroke.right]
+        for head in (self.notes[at].head for at in inside):
+            assert stroke.left < head.left and head.right < stroke.right, "a head is half inside"
+            assert stroke.bottom < head.top
+
+        rows = sorted(take_within(lambda s: s.text and s.y < stroke.top), key=lambda row: row.y)
+        for upper, lower in zip(rows, rows[1:]):
+            assert lower.y - upper.y >= float(lower.style["font-size"]), "two labels overlap"
+
+        # A pale band may fill the bracket's width.
+        take_within(lambda s: float(s.style.get("opacity", 1)) < 0.3
+                    and (s.left, s.right) == (stroke.left, stroke.right))
+
+        ringed = []
+        for ring in take_within(lambda s: is_near(s.width, s.height) and s.width > 1.6 * SPACE):
+            [at] = [at for at in inside if ring.covers(self.notes[at].head.x, self.notes[at].head.y)]
+            ringed.append(at)
+        label = " ".join(row.text for row in rows)
+        return Bracket(inside, ringed, label, "stroke-dasharray" in stroke.style)

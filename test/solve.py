@@ -37,20 +37,41 @@ def solve(notes, motif):
     return answers
 
 
-def read_brackets(lines, size):
-    answers, first = {}, 0
-    for line in lines:
-        for bracket in line.colored:
-            if bracket.is_filled or bracket.text or "stroke-dasharray" in bracket.style:
+def label_for(number, names, rise):
+    steps = "1 step" if rise == 1 else f"{rise} steps"
+    return f"{number}. " + " = ".join(
+        f"higher by {steps}" if name == "higher" else name for name in names)
+
+
+def check_key(key, motif, learned, answers, near_miss_count):
+    labels, starts, first = {}, [], 0
+    for line in key.lines:
+        for bracket in line.brackets:
+            run = [line.notes[at].step for at in bracket.notes]
+            assert len(run) == len(motif)
+            starts.append(first + bracket.notes[0])
+            if not bracket.is_dashed:
+                assert not bracket.ringed
+                labels[starts[-1]] = bracket.label
                 continue
-            inside = [at for at, note in enumerate(line.notes)
-                      if bracket.left < note.head.x < bracket.right]
-            assert len(inside) == size and first + inside[0] not in answers
-            label = " ".join(each.text for each in line.colored
-                             if each.text and bracket.left < each.x < bracket.right)
-            answers[first + inside[0]] = [name for name in ALL if name in label]
+
+            # Moving the ringed note by a step or two has to make the echo that the label names.
+            [wrong] = [at - bracket.notes[0] for at in bracket.ringed]
+            mended = [run[:wrong] + [run[wrong] + by] + run[wrong + 1:] for by in (-2, -1, 1, 2)]
+            assert not solve(run, motif), "a near miss has the motif's shape"
+            assert bracket.label in [f"near miss ({name})" for notes in mended
+                                     for name in solve(notes, motif).get(0, []) if name in learned]
         first += len(line.notes)
-    return answers
+
+    assert labels == {start: label_for(number, names, key.melody[start].step - motif[0])
+                      for number, (start, names) in enumerate(answers.items(), 1)}
+    assert len(starts) == len(answers) + near_miss_count
+
+    # What's outside the brackets is at least two notes long, and singable.
+    assert all(distance >= len(motif) + 2 for distance in moves(starts))
+    bracketed = {start + i for start in starts for i in range(len(motif) - 1)}
+    assert all(at in bracketed or abs(move) <= 2
+               for at, move in enumerate(moves([note.step for note in key.melody])))
 
 
 def check_bars(lines, beats):
@@ -65,18 +86,20 @@ def check_bars(lines, beats):
         assert xs[-1] < line.bar_xs[-1] and min(moves(xs)) >= 15
 
 
-def check(typed, low, high, clef, beats, count, learned, *options):
+def check(typed, low, high, clef, beats, count, learned, *options, near_misses=3):
     """Makes a puzzle and checks it, and returns its worksheet. `clef` is the one to expect."""
     print(typed, low, high, beats, count, learned, *options)
     flags = ["--" + name.replace(" ", "-") for name in learned]
     subprocess.run(
         [os.environ["PROGRAM"], typed, "--range", f"{low}-{high}", "--meter", f"{beats}/4",
-         "--echoes", str(count), "--out", "page.svg", "--key", "key.svg", *flags, *options],
+         "--echoes", str(count), "--near-misses", str(near_misses),
+         "--out", "page.svg", "--key", "key.svg", *flags, *options],
         check=True)
     page, key = Page("page.svg"), Page("key.svg")
     for sheet in page, key:
-        assert [note.name for note in sheet.motif.notes] == typed.split()
+        assert [note.name for note in sheet.motif.notes] == typed.split() == sheet.motif.captions
         assert any(f"exactly {count:,} echo" in words for words in sheet.words)
+        assert [words for words in sheet.words if words in ALL] == learned
         for staff in [sheet.motif] + sheet.lines:
             assert staff.clef == clef and staff.signature == page.motif.signature
         check_bars(sheet.lines, beats)
@@ -88,7 +111,8 @@ def check(typed, low, high, clef, beats, count, learned, *options):
                for start, names in solve(notes, motif).items()}
     assert len(answers) == count and all(answers.values())
     assert key.melody == page.melody
-    assert read_brackets(key.lines, len(motif)) == answers
+    assert not any(line.brackets or line.captions for line in page.lines), "answers are given away"
+    check_key(key, motif, learned, answers, near_misses)
     return page
 
 
@@ -146,4 +170,4 @@ check_signatures()
 check_sound()
 
 # There's no limit on the size. This one is some hundreds of pages long.
-check("C4 D4 E4 F4 G4", "A3", "E5", "treble", 4, 2000, ALL, "--near-misses", "2000", "--seed", "1")
+check("C4 D4 E4 F4 G4", "A3", "E5", "treble", 4, 2000, ALL, "--seed", "1", near_misses=2000)
