@@ -12,3 +12,11 @@ code=0
 "$PROGRAM" C4 D4 2> err || code=$?
 [ "$code" = 2 ]
 grep -q 'five or six notes' err
+
+# This melody is more than a day long. The page is kept, and no part of a WAV file is left.
+code=0
+"$PROGRAM" C4 D4 E4 G4 D4 --echoes 20000 --seed 1 --out long.svg --sound long.wav 2> err || code=$?
+[ "$code" = 2 ]
+grep -q 'too long for a WAV file' err
+[ -s long.svg ]
+[ ! -e long.wav ]

@@ -116,26 +116,31 @@ def check(typed, low, high, clef, beats, count, learned, *options, near_misses=3
     return page
 
 
-def strength(samples, key_number):
-    turn = 2 * math.pi * 440 * 2 ** ((key_number - 69) / 12) / 44100
+def strength(samples, number):
+    turn = 2 * math.pi * 440 * 2 ** ((number - 69) / 12) / 44100
     return abs(sum(sample * complex(math.cos(turn * at), math.sin(turn * at))
                    for at, sample in enumerate(samples)))
 
 
-def check_sound():
-    typed = "G4 F#4 D4 E4 B4"
-    page = check(typed, "D4", "E5", "treble", 3, 2, ALL, "--sound", "tune.wav", "--seed", "1")
-    melody = [(note.step, note.eighths) for note in page.melody]
-    g_major = [0, 2, 4, 6, 7, 9, 11]
+def key_number(name):
+    """Counts a piano's keys as MIDI does, where C4 is 60."""
+    return 12 * (int(name[-1]) + 1) + "C D EF G A B".index(name[0]) \
+        + name.count("#") - name.count("b")
+
+
+def check_sound(*request):
+    """Listens for the notes that the page shows, under its clef and its key signature."""
+    page = check(*request, 2, ALL, "--sound", "tune.wav", "--seed", "1")
+    motif, melody = page.motif.notes, [(note.name, note.eighths) for note in page.melody]
     with wave.open("tune.wav") as sound:
         assert sound.getparams()[:3] == (1, 2, 44100)
-        for note, length in [(step(name), 2) for name in typed.split()] + [(None, 6)] + melody:
+        for name, length in [(note.name, 2) for note in motif] + [(None, 6)] + melody:
             samples = struct.unpack(f"<{length * 14700}h", sound.readframes(length * 14700))
-            if note is None:
+            if name is None:
                 assert not any(samples)
                 continue
-            heard = max(range(60, 80), key=lambda number: strength(samples[:3000], number))
-            assert heard == 12 * (note // 7 + 1) + g_major[note % 7]
+            heard = max(range(43, 82), key=lambda number: strength(samples[:3000], number))
+            assert heard == key_number(name)
         assert sound.readframes(1) == b""
 
 
@@ -167,7 +172,8 @@ for number in range(10):
     check("C#4 D#4 E#4 D#4 B#4 A#4", "C#4", "C#5", "treble", 2, 9, ["upside down"], *seed)
     check("C0 B9 C0 D5 A9", "C0", "B9", "treble", 3, 1, ["upside down", "backward"], *seed)
 check_signatures()
-check_sound()
+check_sound("G4 F#4 D4 E4 B4", "D4", "E5", "treble", 3)
+check_sound("Eb3 Fb3 Ab3 Cb4 Bb3", "Cb3", "Eb4", "bass", 4)  # Cb4 sounds as B3.
 
 # There's no limit on the size. This one is some hundreds of pages long.
 check("C4 D4 E4 F4 G4", "A3", "E5", "treble", 4, 2000, ALL, "--seed", "1", near_misses=2000)
