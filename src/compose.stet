@@ -77,7 +77,7 @@ fn home_near(note: Pitch, request: Request) -> Pitch {
 
 // Adds a gap and then the run, and returns false if this try at the gap failed.
 fn Draft.lead_to(edit self, run: [Pitch], request: Request, edit rng: Rng) -> Bool {
-  min_size = rng.between(2, 5)
+  min_size = rng.between(puzzle.min_gap, 5)
   steps = gap.fill(@notes.last_items(@last_run), run, min_size, request, edit rng) else return false
   @notes.extend(steps)
   @notes.extend(run)

@@ -20,13 +20,13 @@ test "numbers the echoes in order, and gives identical disguises one bracket" {
     [11, 12, 14, 14, 15],
     [12, 11, 10, 9, 8],
   ]
-  notes = runs.flat_map(run => run + [run[4]])
-  miss = NearMiss { start: 12, echo: [11, 12, 13, 14, 15], wrong_note: 2 }
+  notes = runs.flat_map(run => run + [run[4], run[4]])
+  miss = NearMiss { start: 14, echo: [11, 12, 13, 14, 15], wrong_note: 2 }
   made = Puzzle.checked(request, notes, notes.map(_ => [:whole]), [miss])
   expect marks(made).map(mark => "{mark.start}: {mark.labels.join(" ")}") == [
     "0: 1. higher by 2 steps",
-    "6: 2. upside down = backward",
-    "12: near miss (higher)",
-    "18: 3. upside down",
+    "7: 2. upside down = backward",
+    "14: near miss (higher)",
+    "21: 3. upside down",
   ]
 }

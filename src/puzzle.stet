@@ -46,8 +46,12 @@ pub type Puzzle {
   claim every miss in @near_misses {
     is_near(miss, window(@notes, miss.start, @request), @request)
   }
+  // No near miss is listed twice, and no two echoes or near misses share a note or run together.
+  claim are_apart(hidden_starts(@echo_starts, @near_misses), @request)
 
-pub type BrokenRule = echo_count | look_alike | range | near_miss
+pub type BrokenRule = echo_count | look_alike | range | near_miss | spacing
+
+pub const min_gap = 2  // Notes between one hidden run and the next.
 
 // The notes from `start` that the motif would cover, or none of them if the melody ends first.
 spec fn window(notes: [Pitch], start: Int, request: Request) -> [Pitch] {
@@ -65,6 +69,18 @@ spec fn is_near(miss: NearMiss, notes: [Pitch], request: Request) -> Bool {
     and notes.size == miss.echo.size
     and miss.wrong_note < notes.size
     and every i in 0..notes.size { (notes[i] != miss.echo[i]) == (i == miss.wrong_note) }
+}
+
+// Where each hidden run starts, whether it's an echo or a near miss.
+spec fn hidden_starts(echo_starts: [Int], near_misses: [NearMiss]) -> [Int] {
+  echo_starts + near_misses.map(miss => Int(miss.start))
+}
+
+// Whether there are at least two notes between any two of the runs.
+spec fn are_apart(starts: [Int], request: Request) -> Bool {
+  every j in 0..starts.size {
+    every i in 0..j { (starts[j] - starts[i]).abs() >= request.motif.size + 2 }
+  }
 }
 
 pub fn Request.range_text(self) -> Text {
@@ -122,6 +138,15 @@ fn NearMiss.is_in(self, notes: [Pitch], request: Request) -> Bool {
   request.disguises_of(run).is_empty()
 }
 
+fn check_gaps(starts: [Int], request: Request) {
+  claim if succeeds { are_apart(starts, request) }
+
+  in_order = starts.sorted()
+  for i in 1..in_order.size {
+    if in_order[i] - in_order[i - 1] < request.motif.size + min_gap { fail BrokenRule.spacing }
+  }
+}
+
 pub fn Puzzle.checked(
   take request: Request,
   take notes: List<Pitch>,
@@ -140,6 +165,7 @@ pub fn Puzzle.checked(
     fail BrokenRule.near_miss
   }
 
+  check_gaps(echo_starts + near_misses.map(miss => Int(miss.start)), request)
   Puzzle { request, notes, bars, echo_starts, near_misses }
 }
 

@@ -18,9 +18,16 @@ fn check(request: Request, notes: [Pitch], near_misses: List<NearMiss> = []) -> 
 test "finds echoes at both ends, and ones that share a note" {
   expect check(lesson, higher + [9]) == [0]
   expect check(lesson, [9, 9] + higher) == [2]
-  expect check(Request { ..lesson, echo_count: 2 }, [11, 14, 12, 11, 10, 11, 12, 13, 15, 12])
-    == [0, 5]
-  expect check(Request { ..lesson, echo_count: 2 }, higher + [13, 14, 16, 13]) == [0, 4]
+  expect find_echoes([11, 14, 12, 11, 10, 11, 12, 13, 15, 12], lesson) == [0, 5]
+  expect find_echoes(higher + [13, 14, 16, 13], lesson) == [0, 4]
+}
+
+test "two echoes need two notes between them" {
+  request = Request { ..lesson, echo_count: 2 }
+  expect check(request, higher + [13, 14, 16, 13]) fails :spacing
+  expect check(request, higher + higher) fails :spacing
+  expect check(request, higher + [10] + higher) fails :spacing
+  expect check(request, higher + [10, 10] + higher) == [0, 7]
 }
 
 test "refuses too few echoes, or too many" {
@@ -46,10 +53,30 @@ test "disguises that make identical notes count as one" {
 
 test "a near miss is wrong in one note, where it says" {
   request = Request { ..lesson, near_miss_count: 1 }
-  miss = NearMiss { start: 5, echo: higher, wrong_note: 3 }
-  expect check(request, higher + [11, 12, 13, 14, 12], [miss]) == [0]
-  expect check(request, higher + [11, 12, 13, 14, 13], [miss]) fails :near_miss
-  expect check(request, higher + [11, 12, 14, 15, 12], [miss]) fails :near_miss
-  expect check(request, higher + [11, 12, 13, 14], [miss]) fails :near_miss
-  expect check(request, higher + [11, 12, 13, 14, 12]) fails :near_miss
+  miss = NearMiss { start: 7, echo: higher, wrong_note: 3 }
+  expect check(request, higher + [10, 10, 11, 12, 13, 14, 12], [miss]) == [0]
+  expect check(request, higher + [10, 10, 11, 12, 13, 14, 13], [miss]) fails :near_miss
+  expect check(request, higher + [10, 10, 11, 12, 14, 15, 12], [miss]) fails :near_miss
+  expect check(request, higher + [10, 10, 11, 12, 13, 14], [miss]) fails :near_miss
+  expect check(request, higher + [10, 10, 11, 12, 13, 14, 12]) fails :near_miss
+}
+
+test "a near miss is listed once, in any order" {
+  request = Request { ..lesson, near_miss_count: 2 }
+  spoiled: List<Pitch> = [11, 12, 13, 14, 12]
+  notes = spoiled + [10, 10] + higher + [10, 10] + spoiled
+  first = NearMiss { start: 0, echo: higher, wrong_note: 3 }
+  last = NearMiss { ..first, start: 14 }
+  expect check(request, notes, [first, last]) == [7]
+  expect check(request, notes, [last, first]) == [7]
+  expect check(request, notes, [first, first]) fails :spacing
+  expect check(Request { ..lesson, near_miss_count: 3 }, notes, [last, last, last]) fails :spacing
+}
+
+test "a near miss can't overlap an echo" {
+  request = Request { ..lesson, near_miss_count: 1 }
+  after = NearMiss { start: 4, echo: higher, wrong_note: 0 }
+  expect check(request, higher + [12, 13, 15, 12], [after]) fails :spacing
+  before = NearMiss { start: 0, echo: higher, wrong_note: 4 }
+  expect check(request, [11, 12, 13, 15] + higher, [before]) fails :spacing
 }
