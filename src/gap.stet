@@ -2,9 +2,8 @@
 import random { Rng }
 import ./motif { Motif }
 import ./pitch { Pitch }
-import ./puzzle { Request }
+import ./puzzle { Request, widest_move }
 
-const widest_move = 2  // A third.
 const repairs_per_note = 4
 
 // How much a singer likes a move of this many steps.

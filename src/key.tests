@@ -14,13 +14,16 @@ test "numbers the echoes in order, and gives identical disguises one bracket" {
     meter: :four_four,
   }
 
-  runs: List<List<Pitch>> = [
+  parts: List<List<Pitch>> = [
     [12, 13, 14, 15, 16],
+    [16, 16],
     [14, 13, 12, 11, 10],
+    [10, 10],
     [11, 12, 14, 14, 15],
+    [15, 14],
     [12, 11, 10, 9, 8],
   ]
-  notes = runs.flat_map(run => run + [run[4], run[4]])
+  notes = parts.flat_map(part => part)
   miss = NearMiss { start: 14, echo: [11, 12, 13, 14, 15], wrong_note: 2 }
   made = Puzzle.checked(request, notes, notes.map(_ => [:whole]), [miss])
   expect marks(made).map(mark => "{mark.start}: {mark.labels.join(" ")}") == [

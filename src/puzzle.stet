@@ -48,10 +48,17 @@ pub type Puzzle {
   }
   // No near miss is listed twice, and no two echoes or near misses share a note or run together.
   claim are_apart(hidden_starts(@echo_starts, @near_misses), @request)
+  // The gaps are singable: a leap of more than a third has both of its notes in one hidden run.
+  claim every at in 1..@notes.size {
+    if is_leap(@notes, at) {
+      is_mid_run(at, hidden_starts(@echo_starts, @near_misses), @request)
+    }
+  }
 
-pub type BrokenRule = echo_count | look_alike | range | near_miss | spacing
+pub type BrokenRule = echo_count | look_alike | range | near_miss | spacing | leap
 
-pub const min_gap = 2  // Notes between one hidden run and the next.
+pub const min_gap = 2      // Notes between one hidden run and the next.
+pub const widest_move = 2  // In a gap, which is a third.
 
 // The notes from `start` that the motif would cover, or none of them if the melody ends first.
 spec fn window(notes: [Pitch], start: Int, request: Request) -> [Pitch] {
@@ -81,6 +88,16 @@ spec fn are_apart(starts: [Int], request: Request) -> Bool {
   every j in 0..starts.size {
     every i in 0..j { (starts[j] - starts[i]).abs() >= request.motif.size + 2 }
   }
+}
+
+// Whether this note is more than a third from the one before it.
+spec fn is_leap(notes: [Pitch], at: Int) -> Bool {
+  1 <= at < notes.size and (notes[at] - notes[at - 1]).abs() > 2
+}
+
+// Whether this note and the one before it are in the same run.
+spec fn is_mid_run(at: Int, starts: [Int], request: Request) -> Bool {
+  any start in starts { start < at < start + request.motif.size }
 }
 
 pub fn Request.range_text(self) -> Text {
@@ -138,12 +155,25 @@ fn NearMiss.is_in(self, notes: [Pitch], request: Request) -> Bool {
   request.disguises_of(run).is_empty()
 }
 
-fn check_gaps(starts: [Int], request: Request) {
-  claim if succeeds { are_apart(starts, request) }
+fn check_spacing(starts: [Int], request: Request) {
+  claim succeeds == are_apart(starts, request)
 
   in_order = starts.sorted()
   for i in 1..in_order.size {
     if in_order[i] - in_order[i - 1] < request.motif.size + min_gap { fail BrokenRule.spacing }
+  }
+}
+
+fn check_leaps(notes: [Pitch], starts: [Int], request: Request) {
+  claim succeeds == every at in 1..notes.size {
+    if is_leap(notes, at) { is_mid_run(at, starts, request) }
+  }
+
+  in_order = starts.sorted()
+  for at in 1..notes.size {
+    if (notes[at] - notes[at - 1]).abs() <= widest_move { continue }
+    earlier = in_order.partition_point(start => start < at)
+    if earlier == 0 or at >= in_order[earlier - 1] + request.motif.size { fail BrokenRule.leap }
   }
 }
 
@@ -165,7 +195,9 @@ pub fn Puzzle.checked(
     fail BrokenRule.near_miss
   }
 
-  check_gaps(echo_starts + near_misses.map(miss => Int(miss.start)), request)
+  starts = echo_starts + near_misses.map(miss => Int(miss.start))
+  check_spacing(starts, request)
+  check_leaps(notes, starts, request)
   Puzzle { request, notes, bars, echo_starts, near_misses }
 }
 

@@ -16,7 +16,7 @@ fn check(request: Request, notes: [Pitch], near_misses: List<NearMiss> = []) -> 
 }
 
 test "finds echoes at both ends, and ones that share a note" {
-  expect check(lesson, higher + [9]) == [0]
+  expect check(lesson, higher + [10]) == [0]
   expect check(lesson, [9, 9] + higher) == [2]
   expect find_echoes([11, 14, 12, 11, 10, 11, 12, 13, 15, 12], lesson) == [0, 5]
   expect find_echoes(higher + [13, 14, 16, 13], lesson) == [0, 4]
@@ -41,7 +41,7 @@ test "refuses an unchanged copy, or one in a disguise that wasn't learned" {
 }
 
 test "refuses a note outside the range" {
-  expect check(lesson, higher + [8, 16]) == [0]
+  expect check(lesson, higher + [10, 8, 10, 12, 14, 16]) == [0]
   expect check(lesson, higher + [each(7, 17)]) fails :range
 }
 
@@ -79,4 +79,19 @@ test "a near miss can't overlap an echo" {
   expect check(request, higher + [12, 13, 15, 12], [after]) fails :spacing
   before = NearMiss { start: 0, echo: higher, wrong_note: 4 }
   expect check(request, [11, 12, 13, 15] + higher, [before]) fails :spacing
+}
+
+test "a leap is refused before, between and after the hidden runs, but not inside one" {
+  request = Request { ..lesson, near_miss_count: 1 }
+  miss = NearMiss { start: 9, echo: higher, wrong_note: 3 }
+
+  // The echo is at 2 and the near miss at 9. Each ends with a leap, and each gap move is a third.
+  notes: List<Pitch> = [11, 13] + higher + [10, 9] + [11, 12, 13, 16, 12] + [14, 12]
+  expect check(request, notes, [miss]) == [2]
+
+  // Each of these makes a fourth.
+  (at, note) = each((0, 10), (7, 9), (8, 8), (14, 15), (15, 11))
+  var broken = copy notes
+  broken[at] = note
+  expect check(request, broken, [miss]) fails :leap
 }
