@@ -1,7 +1,8 @@
 // The answer key's brackets and labels.
 import markup
 import ./motif { Disguise }
-import ./puzzle { Puzzle }
+import ./pitch { Pitch }
+import ./puzzle { NearMiss, Puzzle }
 
 // A bracket over the run of notes from `start`. Each label is a row of text above it.
 pub data Mark { start: Int, labels: List<Text>, ink: Text, wrong_note: Size? = none }
@@ -17,7 +18,27 @@ pub table color(disguise: Disguise) -> Str {
   :backward    => "#15803d"
 }
 
+// The learned disguises that these notes wear.
+spec fn worn(notes: [Pitch], made: Puzzle) -> [Disguise] {
+  made.request.learned.filter(disguise => motif.wears(notes, disguise, made.request.motif))
+}
+
+// Whether the mark is for the echo at `start`, with a row that names each disguise that fits it.
+pub spec fn names_echo(mark: Mark, start: Int, made: Puzzle) -> Bool {
+  disguises = worn(puzzle.window(made.notes, start, made.request), made)
+  mark.start == start
+    and mark.wrong_note is none
+    and mark.labels.size == disguises.size > 0
+    and every row in 0..disguises.size { mark.labels[row].contains(disguises[row].label) }
+}
+
+pub spec fn rings(mark: Mark, miss: NearMiss) -> Bool {
+  mark.start == miss.start and mark.wrong_note == miss.wrong_note
+}
+
 fn echo_mark(made: Puzzle, start: Int, number: Int) -> Mark {
+  claim names_echo(result, start, made)
+
   notes = made.run_at(start)
   disguises = made.request.disguises_of(notes)
   var labels = List<Text>()
@@ -33,6 +54,18 @@ fn echo_mark(made: Puzzle, start: Int, number: Int) -> Mark {
 
 // Returns a mark for each echo and each near miss, in the melody's order.
 pub fn marks(made: Puzzle) -> List<Mark> {
+  claim every start in made.echo_starts {
+    any mark in result { names_echo(mark, start, made) }
+  }
+
+  claim every miss in made.near_misses {
+    any mark in result { rings(mark, miss) }
+  }
+
+  // So nothing else is marked, and nothing is marked twice.
+  claim result.size == made.request.echo_count + made.request.near_miss_count
+  claim result.count(mark => mark.wrong_note is none) == made.request.echo_count
+
   var all = List<Mark>()
   for index, start in made.echo_starts { all.push(echo_mark(made, start, index + 1)) }
   for miss in made.near_misses {

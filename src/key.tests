@@ -1,5 +1,4 @@
-import ./pitch { Pitch }
-import ./puzzle { NearMiss, Request }
+import ./puzzle { Request }
 import ./scale { Scale }
 
 test "numbers the echoes in order, and gives identical disguises one bracket" {

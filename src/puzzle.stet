@@ -61,7 +61,7 @@ pub const min_gap = 2      // Notes between one hidden run and the next.
 pub const widest_move = 2  // In a gap, which is a third.
 
 // The notes from `start` that the motif would cover, or none of them if the melody ends first.
-spec fn window(notes: [Pitch], start: Int, request: Request) -> [Pitch] {
+pub spec fn window(notes: [Pitch], start: Int, request: Request) -> [Pitch] {
   end = start + request.motif.size
   if start >= 0 and end <= notes.size { notes[start..end] } else { [] }
 }
