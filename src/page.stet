@@ -156,28 +156,38 @@ fn draw_page(request: Request, seed: u64, subtitle: Html, lines: [Line]) -> Text
 
 // The page for pupils. It shows the seed, so that the puzzle can be made again.
 pub fn worksheet(made: Puzzle, seed: u64) -> Text {
+  claim key.Mark.draw never called
+
   name: Html = `<text x="-250">Name</text><path d="M-202 2H0" stroke="#000"/>`
   draw_page(made.request, seed, name, draw_melody(made))
 }
 
 // The same page for the teacher, with the answers marked.
 pub fn answer_key(made: Puzzle, seed: u64) -> Text {
+  // No mark is lost on its way to the page, and no other is drawn.
+  claim every start in made.echo_starts {
+    any key.Mark.draw(mark, _, _, _, _) returned _ { key.names_echo(mark, start, made) }
+  }
+
+  claim key.Mark.draw.calls.size == made.request.echo_count + made.request.near_miss_count
+
   marks = key.marks(made)
-  var lines = draw_melody(made), first = 0
-  for edit line in lines {
-    end = first + line.xs.size
-    for mark in marks[
-      marks.partition_point(each => each.start < first)..marks.partition_point(
-        each => each.start < end
-      )
-    ] {
-      heights = made.run_at(mark.start).map(note => staff_for(made.request).y(note))
-      drawing =
-        mark.draw(line.xs[mark.start - first..][..heights.size], heights, line.top, line.bottom)
-      line.marks.insert(0, drawing)  // Behind the notes.
+  var lines = draw_melody(made), row = 0, first = 0
+  for at, mark in marks {
+    invariant every i in 0..at {
+      any key.Mark.draw(drawn, _, _, _, _) returned _ { drawn == marks[i] }
     }
 
-    first = end
+    while mark.start >= first + lines[row].xs.size {
+      first += lines[row].xs.size
+      row += 1
+    }
+
+    edit line = lines[row]
+    heights = made.run_at(mark.start).map(note => staff_for(made.request).y(note))
+    drawing =
+      mark.draw(line.xs[mark.start - first..][..heights.size], heights, line.top, line.bottom)
+    line.marks.insert(0, drawing)  // Behind the notes.
   }
 
   draw_page(
