@@ -76,6 +76,16 @@ pub fn resembles(notes: [Pitch], motif: Motif) -> Bool {
     or is_mirrored(notes, backward)
 }
 
+pub spec fn fits(
+  notes: [Pitch],
+  disguise: Disguise,
+  motif: Motif,
+  low: Pitch,
+  high: Pitch,
+) -> Bool {
+  wears(notes, disguise, motif) and every note in notes { low <= note <= high }
+}
+
 // Returns every copy of the motif in this disguise that fits between `low` and `high`.
 pub fn copies(motif: Motif, disguise: Disguise, low: Pitch, high: Pitch) -> List<List<Pitch>> {
   claim every notes in result { wears(notes, disguise, motif) }
@@ -83,12 +93,27 @@ pub fn copies(motif: Motif, disguise: Disguise, low: Pitch, high: Pitch) -> List
     every note in notes { low <= note <= high }
   }
 
+  // So a range is only said to have no room for a disguise when that's true.
+  claim every notes: List<Pitch> {
+    if fits(notes, disguise, motif, low, high) { result.has(notes) }
+  }
+
   var found = List<List<Pitch>>()
   for first in low..=high {
+    invariant every notes: List<Pitch> {
+      if fits(notes, disguise, motif, low, high) and notes[0] < first { found.has(notes) }
+    }
+
     steps: List<Int> = match disguise {
       :higher => motif.map(note => first + (note - motif[0]))
       :upside_down => motif.map(note => first - (note - motif[0]))
       :backward => motif.reversed().map(note => Int(note))
+    }
+
+    prove every notes: List<Pitch> {
+      if wears(notes, disguise, motif) and notes[0] == first {
+        every i in 0..motif.size { notes[i] == steps[i] }
+      }
     }
 
     if steps[0] != first or (disguise == :higher and first <= motif[0]) { continue }

@@ -93,6 +93,14 @@ pub fn Options.request(self) -> Request {
     result.echo_count == @echoes and result.near_miss_count == @near_misses
   }
 
+  // The class has learned the disguises that are named, or all three if none is.
+  claim if succeeds {
+    names_none = not (@higher or @upside_down or @backward)
+    result.learned.has(:higher) == (@higher or names_none)
+      and result.learned.has(:upside_down) == (@upside_down or names_none)
+      and result.learned.has(:backward) == (@backward or names_none)
+  }
+
   typed = @notes.join(" ").replace(",", " ").words().list().map(word => parse_note(word))
   tune = Motif.of(typed.map(note => note.pitch)) else fail Mistake {
     message: "a motif has five or six notes, such as C4 D4 E4 G4 D4, but this has {typed.size}",
