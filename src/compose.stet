@@ -25,6 +25,9 @@ type Draft {
 // One try nearly always works, unless the range has only a few notes.
 const max_tries = 1000
 
+// In such a range, a figure may fit only next to certain others, so the order that's dealt matters.
+const max_drafts = 200
+
 // Deals the disguises out in turn, so that each is used about as often as the others.
 fn deal(request: Request, edit rng: Rng) -> List<Plant> {
   var turns = copy request.learned, plants = List<Plant>()
@@ -116,8 +119,15 @@ fn Draft.go_home(edit self, request: Request, edit rng: Rng) {
   fail Refusal.too_cramped
 }
 
+fn draw_draft(request: Request, edit rng: Rng) -> Draft {
+  var draft = Draft { notes: [home_near(request.motif[0], request)], can_start_line: [true] }
+  for plant in deal(request, edit rng) { draft.plant(plant, request, edit rng) }
+  draft.go_home(request, edit rng)
+  draft
+}
+
 // The same request and seed always give the same puzzle.
-pub fn compose(request: Request, seed: u64) -> Puzzle {
+pub fn compose(request: Request, seed: u64, drafts: Int = max_drafts) -> Puzzle {
   require not request.learned.is_empty()
   claim if succeeds { result.request == request }
 
@@ -133,11 +143,13 @@ pub fn compose(request: Request, seed: u64) -> Puzzle {
   }
 
   var rng = random.new(seed)
-  var draft = Draft { notes: [home_near(request.motif[0], request)], can_start_line: [true] }
-  for plant in deal(request, edit rng) { draft.plant(plant, request, edit rng) }
-  draft.go_home(request, edit rng)
-  bars = rhythm.draw(request.meter, draft.can_start_line, edit rng)
-  Puzzle.checked(request, draft.notes, bars, draft.near_misses) catch rule {
-    panic("the melody broke the rule on {rule.name}")
+  for _ in 0..drafts {
+    draft = draw_draft(request, edit rng) catch :too_cramped { continue }
+    bars = rhythm.draw(request.meter, draft.can_start_line, edit rng)
+    return Puzzle.checked(request, draft.notes, bars, draft.near_misses) catch rule {
+      panic("the melody broke the rule on {rule.name}")
+    }
   }
+
+  fail Refusal.too_cramped
 }

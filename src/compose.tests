@@ -138,3 +138,20 @@ test "says why a range won't do" {
   flat = Request { ..lesson, motif: [9, 9, 9, 9, 9], learned: [:backward], low: 9, high: 9 }
   expect compose(flat, 1) fails :too_cramped
 }
+
+// C4 to E4, where a run of D4s can't be left or entered except by a step.
+const three_notes = Request { ..lesson, low: 28, high: 30 }
+
+test "a motif that fits in just some orders isn't refused for its seed" {
+  // The backward echo, C4 D4 D4 D4 D4, can only go on to the upside-down D4 D4 D4 D4 E4.
+  request = Request { ..three_notes, motif: [29, 29, 29, 29, 28] }
+  expect_fair(compose(request, u64(each(0..8))), request)
+}
+
+// A teacher may come back for the key to a page that an earlier version printed.
+test "a seed gives the melody that it always has" {
+  expect compose(Request { ..lesson, echo_count: 2, near_miss_count: 1 }, 7).notes == [
+    28, 26, 27, 29, 31, 33, 35, 34, 33, 31, 34, 35, 34, 33, 32, 30, 31, 32, 33, 35, 32, 31, 30, 29,
+    27, 28, 32, 30, 29, 28, 27, 26, 28,
+  ]
+}

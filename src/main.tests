@@ -56,6 +56,10 @@ const refusals: List<(Text, Text)> = [
     "C4 C4 C4 C4 C4 --backward --range C4-C4",
     "found no melody in the range C4-C4 without accidental copies: widen it",
   ),
+  (
+    "C4 C4 C4 C4 D4 --range C4-E4",
+    "found no melody in the range C4-E4 without accidental copies: widen it",
+  ),
   ("{tune} --meter 6/8", "--meter has to be 2/4, 3/4 or 4/4"),
 ]
 
