@@ -92,9 +92,21 @@ fn Draft.lead_to(edit self, run: [Pitch], request: Request, edit rng: Rng) -> Bo
   true
 }
 
-fn Draft.plant(edit self, plant: Plant, request: Request, edit rng: Rng) {
-  for _ in 0..max_tries {
+// Whether one try found a way to end the melody after this run.
+fn leads_home(run: [Pitch], request: Request, edit rng: Rng) -> Bool {
+  home = home_near(run[run.size - 1], request)
+  gap.fill(run, [home], puzzle.min_gap, request, edit rng) is not none
+}
+
+// A wary search spends half of its tries on figures that aren't dead ends. It takes any after that,
+// since a dead end may still lead to one particular figure.
+fn Draft.plant(edit self, plant: Plant, request: Request, is_wary: Bool, edit rng: Rng) {
+  for tries in 0..max_tries {
     figure = draw_figure(plant, request, edit rng) else continue
+    if is_wary and tries < max_tries / 2 and not leads_home(figure.notes, request, edit rng) {
+      continue
+    }
+
     if not @lead_to(figure.notes, request, edit rng) { continue }
     if figure.wrong_note is some(wrong_note) {
       @near_misses.push(NearMiss {
@@ -119,9 +131,9 @@ fn Draft.go_home(edit self, request: Request, edit rng: Rng) {
   fail Refusal.too_cramped
 }
 
-fn draw_draft(request: Request, edit rng: Rng) -> Draft {
+fn draw_draft(request: Request, is_wary: Bool, edit rng: Rng) -> Draft {
   var draft = Draft { notes: [home_near(request.motif[0], request)], can_start_line: [true] }
-  for plant in deal(request, edit rng) { draft.plant(plant, request, edit rng) }
+  for plant in deal(request, edit rng) { draft.plant(plant, request, is_wary, edit rng) }
   draft.go_home(request, edit rng)
   draft
 }
@@ -143,8 +155,8 @@ pub fn compose(request: Request, seed: u64, drafts: Int = max_drafts) -> Puzzle 
   }
 
   var rng = random.new(seed)
-  for _ in 0..drafts {
-    draft = draw_draft(request, edit rng) catch :too_cramped { continue }
+  for stuck_count in 0..drafts {
+    draft = draw_draft(request, stuck_count > 0, edit rng) catch :too_cramped { continue }
     bars = rhythm.draw(request.meter, draft.can_start_line, edit rng)
     return Puzzle.checked(request, draft.notes, bars, draft.near_misses) catch rule {
       panic("the melody broke the rule on {rule.name}")

@@ -61,6 +61,7 @@ fn expect_fair(made: Puzzle, request: Request) {
         .filled_by(size, i => notes[miss.start + i] != miss.echo[i])
         .count(differs => differs)
       == 1
+    expect (notes[miss.start + miss.wrong_note] - miss.echo[miss.wrong_note]).abs() <= 2
     starts.push(miss.start)
   }
 
@@ -154,4 +155,49 @@ test "a seed gives the melody that it always has" {
     28, 26, 27, 29, 31, 33, 35, 34, 33, 31, 34, 35, 34, 33, 32, 30, 31, 32, 33, 35, 32, 31, 30, 29,
     27, 28, 32, 30, 29, 28, 27, 26, 28,
   ]
+}
+
+test "a copy that's a dead end is passed over for one that isn't" {
+  // Upside down, this is D4 C4 C4 C4 C4, or else E4 D4 D4 D4 D4, which no note can follow.
+  request = Request {
+    ..three_notes,
+    motif: [29, 30, 30, 30, 30],
+    learned: [:upside_down],
+    echo_count: 40,
+  }
+
+  expect_fair(compose(request, u64(each(0..4))), request)
+}
+
+// Whether any notes at all lead from this echo to the same one again, with no look-alike on the
+// way. It tries every run of notes that can be reached.
+fn can_recur(echo: List<Pitch>, request: Request) -> Bool {
+  var waiting: List<List<Pitch>> = [echo], seen = Set<List<Pitch>>()
+  while waiting.pop() is some(run) {
+    for next in request.low..=request.high {
+      following = run[1..] + [Pitch(next)]
+      if following == echo { return true }
+      if looks_alike(following, request.motif) or seen.has(following) { continue }
+      seen.add(following)
+      waiting.push(following)
+    }
+  }
+
+  false
+}
+
+test "in two or three notes, a disguise is refused just when none of its echoes can come twice" {
+  (size, width, disguise) = (each(5, 6), each(2, 3), each(Disguise.all))
+  for code in 0..Int(width).pow(size) {
+    tune: Motif = List.filled_by(size, i => Pitch(28 + code / Int(width).pow(i) % width))
+    request = Request { ..lesson, motif: tune, learned: [disguise], low: 28, high: 27 + width }
+    echoes = motif.copies(tune, disguise, request.low, request.high)
+    if echoes.is_empty() {
+      expect compose(request, u64(code)) fails :no_room(_)
+    } else if echoes.any(echo => can_recur(echo, request)) {
+      expect_fair(compose(request, u64(code)), request)
+    } else {
+      expect compose(request, u64(code), drafts: 3) fails :too_cramped  // Few, to save time.
+    }
+  }
 }
