@@ -53,9 +53,12 @@ fn parse_range(text: Str) -> List<Spelling> {
 
 // Leaves two steps below the motif and three above, and at least an octave, so it has a home note.
 fn default_range(tune: Motif) -> (Pitch, Pitch) {
+  claim every note in tune { result.0 <= note <= result.1 }
+  claim result.1 - result.0 >= 7
+
   bottom = tune.min() else panic("a motif has notes")
   top = tune.max() else panic("a motif has notes")
-  low = max(bottom - 2, 0)
+  low = (bottom - 2).clamp(0, pitch.highest - pitch.steps_per_octave)
   (low, min(max(top + 3, low + pitch.steps_per_octave), pitch.highest))
 }
 
