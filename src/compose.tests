@@ -201,3 +201,14 @@ test "in two or three notes, a disguise is refused just when none of its echoes 
     }
   }
 }
+
+test "the disguises take turns" (extra_echoes: Few, seed: u64) {
+  request = Request { ..lesson, echo_count: 1 + extra_echoes }
+  made = compose(request, seed)
+  names = made.echo_starts.flat_map(start => pupil_names(made.run_at(start), request))
+  for one in Disguise.all {
+    expect Disguise.all.all(
+      other => names.count(name => name == one) <= names.count(name => name == other) + 1
+    )
+  }
+}

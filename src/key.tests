@@ -31,4 +31,6 @@ test "numbers the echoes in order, and gives identical disguises one bracket" {
     "14: near miss (higher)",
     "21: 3. upside down",
   ]
+  expect marks(made).map(mark => mark.ink)
+    == [color(:higher), color(:upside_down), near_miss_ink, color(:upside_down)]
 }

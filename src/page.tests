@@ -1,4 +1,6 @@
 import ./compose
+import ./motif { Motif }
+import ./pitch { Pitch }
 import ./scale { Scale }
 
 const lesson = Request {
@@ -37,4 +39,24 @@ test "the key has every mark, and the worksheet gives none away" (seed: u64) {
   (pupil, teacher) = (worksheet(made, seed), answer_key(made, seed))
   expect teacher.count("class=\"echo\"") == 5 and teacher.count("class=\"near-miss\"") == 3
   expect not pupil.contains("class=\"echo\"") and not pupil.contains("class=\"near-miss\"")
+}
+
+test "each sketch in the legend shows its own disguise, and no other" {
+  // A sketch's heights run down the page, and its last dot is doubled to make a motif of five.
+  disguise = each(Disguise.all)
+  (plain, shown) = (plain_sketch.map(y => Pitch(30 - y)), sketch(disguise).map(y => Pitch(30 - y)))
+  tune: Motif = plain + [plain[3]]
+  notes = if disguise == :backward { [shown[0]] + shown } else { shown + [shown[3]] }
+  expect Disguise.all.filter(each => motif.is_disguised(notes, each, tune)) == [disguise]
+}
+
+test "a row of the legend has its disguise's name, words and sketch" {
+  (disguise, name, words) = each(
+    (Disguise.higher, "higher", "from a higher note"),
+    (Disguise.upside_down, "upside down", "Ups go down and downs go up"),
+    (Disguise.backward, "backward", "from last to first"),
+  )
+  row = draw_legend_row(disguise).text()
+  expect row.contains(">{name}<") and row.contains(words)
+  expect row.contains(draw_sketch(sketch(disguise), key.color(disguise)).text())
 }
