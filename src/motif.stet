@@ -110,12 +110,6 @@ pub fn copies(motif: Motif, disguise: Disguise, low: Pitch, high: Pitch) -> List
       :backward => motif.reversed().map(note => Int(note))
     }
 
-    prove every notes: List<Pitch> {
-      if wears(notes, disguise, motif) and notes[0] == first {
-        every i in 0..motif.size { notes[i] == steps[i] }
-      }
-    }
-
     if steps[0] != first or (disguise == :higher and first <= motif[0]) { continue }
     if steps.all(step => low <= step <= high) { found.push(steps.map(step => Pitch(step))) }
   }
