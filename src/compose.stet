@@ -8,16 +8,18 @@ import ./rhythm
 
 pub type Refusal = motif_out_of_range | no_room(Disguise) | too_cramped
 
-type Plant = echo(Disguise) | near_miss(Disguise)
+type Plant = echo(Disguise) | near_miss(Disguise) | home
 
 // A plant's notes. For a near miss, they differ from `echo` at `wrong_note`.
 data Figure { notes: List<Pitch>, echo: List<Pitch>, wrong_note: Size? = none }
 
-// The melody so far. Its last `last_run` notes are the latest figure, or else the opening note.
+// The melody so far. Its last `last_run` notes are the latest figure, or else the opening note. The
+// gap before that figure starts at `last_gap`.
 type Draft {
   notes: List<Pitch>,
   can_start_line: List<Bool>,
   last_run: Size = 1,
+  last_gap: Size = 1,
   near_misses: List<NearMiss> = [],
 }
   claim @can_start_line.size == @notes.size
@@ -38,7 +40,7 @@ fn deal(request: Request, edit rng: Rng) -> List<Plant> {
   }
 
   rng.shuffle(edit plants)
-  plants
+  plants + [:home]
 }
 
 fn draw_echo(disguise: Disguise, request: Request, edit rng: Rng) -> List<Pitch> {
@@ -58,13 +60,14 @@ fn spoil(echo: [Pitch], request: Request, edit rng: Rng) -> Figure? {
   Figure { notes, echo, wrong_note: at }
 }
 
-fn draw_figure(plant: Plant, request: Request, edit rng: Rng) -> Figure? {
+fn draw_figure(plant: Plant, last_note: Pitch, request: Request, edit rng: Rng) -> Figure? {
   match plant {
     :echo(disguise) => {
       echo = draw_echo(disguise, request, edit rng)
       Figure { notes: echo, echo }
     }
     :near_miss(disguise) => spoil(draw_echo(disguise, request, edit rng), request, edit rng)
+    :home => Figure { notes: [home_near(last_note, request)], echo: [] }
   }
 }
 
@@ -82,6 +85,7 @@ fn home_near(note: Pitch, request: Request) -> Pitch {
 fn Draft.lead_to(edit self, run: [Pitch], request: Request, edit rng: Rng) -> Bool {
   min_size = rng.between(puzzle.min_gap, 5)
   steps = gap.fill(@notes.last_items(@last_run), run, min_size, request, edit rng) else return false
+  @last_gap = @notes.size
   @notes.extend(steps)
   @notes.extend(run)
 
@@ -92,49 +96,50 @@ fn Draft.lead_to(edit self, run: [Pitch], request: Request, edit rng: Rng) -> Bo
   true
 }
 
-// Whether one try found a way to end the melody after this run.
-fn leads_home(run: [Pitch], request: Request, edit rng: Rng) -> Bool {
-  home = home_near(run[run.size - 1], request)
-  gap.fill(run, [home], puzzle.min_gap, request, edit rng) is not none
-}
-
-// A wary search spends half of its tries on figures that aren't dead ends. It takes any after that,
-// since a dead end may still lead to one particular figure.
-fn Draft.plant(edit self, plant: Plant, request: Request, is_wary: Bool, edit rng: Rng) {
-  for tries in 0..max_tries {
-    figure = draw_figure(plant, request, edit rng) else continue
-    if is_wary and tries < max_tries / 2 and not leads_home(figure.notes, request, edit rng) {
-      continue
-    }
-
-    if not @lead_to(figure.notes, request, edit rng) { continue }
-    if figure.wrong_note is some(wrong_note) {
-      @near_misses.push(NearMiss {
-        start: @notes.size - figure.notes.size,
-        echo: figure.echo,
-        wrong_note,
-      })
-    }
-
-    return
+// Makes one try at adding the plant, and returns whether that worked.
+fn Draft.try_plant(edit self, plant: Plant, request: Request, edit rng: Rng) -> Bool {
+  figure = draw_figure(plant, @notes[@notes.size - 1], request, edit rng) else return false
+  if not @lead_to(figure.notes, request, edit rng) { return false }
+  if figure.wrong_note is some(wrong_note) {
+    @near_misses.push(NearMiss {
+      start: @notes.size - figure.notes.size,
+      echo: figure.echo,
+      wrong_note,
+    })
   }
 
-  fail Refusal.too_cramped
+  true
 }
 
-fn Draft.go_home(edit self, request: Request, edit rng: Rng) {
-  home = home_near(@notes[@notes.size - 1], request)
+// Removes the latest figure and the gap before it. It can't go back a second time in a row.
+fn Draft.take_back(edit self, request: Request) {
+  if @near_misses.last() is some(miss) and miss.start >= @last_gap { _ = @near_misses.pop() }
+  @notes.truncate(@last_gap)
+  @can_start_line.truncate(@last_gap)
+  @last_run = min(@notes.size, request.motif.size)
+}
+
+fn Draft.plant(edit self, plant: Plant, previous: Plant?, request: Request, edit rng: Rng) {
   for _ in 0..max_tries {
-    if @lead_to([home], request, edit rng) { return }
+    if @try_plant(plant, request, edit rng) { return }
+  }
+
+  // The previous figure may be a dead end, so try other copies in its place.
+  again = previous else fail Refusal.too_cramped
+  @take_back(request)
+  for _ in 0..max_tries {
+    if not @try_plant(again, request, edit rng) { continue }
+    if @try_plant(plant, request, edit rng) { return }
+    @take_back(request)
   }
 
   fail Refusal.too_cramped
 }
 
-fn draw_draft(request: Request, is_wary: Bool, edit rng: Rng) -> Draft {
+fn draw_draft(request: Request, edit rng: Rng) -> Draft {
   var draft = Draft { notes: [home_near(request.motif[0], request)], can_start_line: [true] }
-  for plant in deal(request, edit rng) { draft.plant(plant, request, is_wary, edit rng) }
-  draft.go_home(request, edit rng)
+  plants = deal(request, edit rng)
+  for at, plant in plants { draft.plant(plant, plants.get(at - 1), request, edit rng) }
   draft
 }
 
@@ -155,8 +160,8 @@ pub fn compose(request: Request, seed: u64, drafts: Int = max_drafts) -> Puzzle 
   }
 
   var rng = random.new(seed)
-  for stuck_count in 0..drafts {
-    draft = draw_draft(request, stuck_count > 0, edit rng) catch :too_cramped { continue }
+  for _ in 0..drafts {
+    draft = draw_draft(request, edit rng) catch :too_cramped { continue }
     bars = rhythm.draw(request.meter, draft.can_start_line, edit rng)
     return Puzzle.checked(request, draft.notes, bars, draft.near_misses) catch rule {
       panic("the melody broke the rule on {rule.name}")

@@ -145,7 +145,9 @@ const three_notes = Request { ..lesson, low: 28, high: 30 }
 
 test "a motif that fits in just some orders isn't refused for its seed" {
   // The backward echo, C4 D4 D4 D4 D4, can only go on to the upside-down D4 D4 D4 D4 E4.
-  request = Request { ..three_notes, motif: [29, 29, 29, 29, 28] }
+  // With the second motif, the backward echo can only come after one of the upside-down copies.
+  tunes: List<Motif> = [[29, 29, 29, 29, 28], [28, 29, 29, 29, 29]]
+  request = Request { ..three_notes, motif: each(tunes) }
   expect_fair(compose(request, u64(each(0..8))), request)
 }
 
