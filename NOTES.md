@@ -11,16 +11,17 @@
 3. The key brackets every echo and names its disguise. Disguises that make identical notes count as one echo.
 4. Every bar has the right number of beats.
 5. Every note stays in the chosen range.
-6. A near miss differs from an echo by exactly one note.
+6. A near miss differs from an echo by exactly one note. There are at least two notes between any two echoes or near misses that the key marks.
 7. The notes between the hidden copies are singable: none is more than a third from its neighbors.
 
 ## Other rules
 - The learned disguises take turns, so each appears if there are enough echoes. There's at least one echo.
-- An echo or a near miss that was planted stays on one line, with at least two notes between it and the next.
+- An echo or a near miss that was planted stays on one line.
 - A near miss has one note moved by a step or two. The gaps may make more near misses by chance, which the key doesn't mark.
 - A motif that reads the same backward is its own backward echo, so there an unchanged copy does count.
 - The motif has to fit in the range, and so does each learned disguise. The default range runs from two steps below the motif to three above, and is at least an octave, within C0 to B9.
-- In a range of one or two notes, some motifs can't avoid accidental copies. The program gives up after 1,000 tries at one gap, and asks for a wider range.
+- In a range of up to three notes, some motifs can't avoid accidental copies. In a range of three, those repeat one note and have a step at one end, as `C4 C4 C4 C4 D4` does. The program gives up after 200 drafts, and asks for a wider range.
+- Some of those motifs fit only if the disguises come in a certain order. Above the default five echoes, the search may miss that order, so one seed can be refused where another isn't.
 - The staff has a key signature and no other accidentals. So the motif and the range's ends have to be spelled as in one major or natural minor scale.
 - The melody begins and ends on the scale's home note, if the range has one. Each line ends on a note that fills its bar.
 - The clef is bass if the middle of the range is below middle C, and otherwise treble.
