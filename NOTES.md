@@ -21,7 +21,7 @@
 - A motif that reads the same backward is its own backward echo, so there an unchanged copy does count.
 - The motif has to fit in the range, and so does each learned disguise. The default range runs from two steps below the motif to three above, and is at least an octave, within C0 to B9.
 - In a range of up to three notes, some motifs can't avoid accidental copies. In a range of three, those repeat one note and have a step at one end, as `C4 C4 C4 C4 D4` does. The program gives up after 200 drafts, and asks for a wider range.
-- Some of those motifs fit only if the disguises come in a certain order. Above the default five echoes, the search may miss that order, so one seed can be refused where another isn't.
+- Some of those motifs fit only if their copies come in a certain order. With more echoes or near misses than the default, the search may miss that order, so one seed can be refused where another isn't.
 - The staff has a key signature and no other accidentals. So the motif and the range's ends have to be spelled as in one major or natural minor scale.
 - The melody begins and ends on the scale's home note, if the range has one. Each line ends on a note that fills its bar.
 - The clef is bass if the middle of the range is below middle C, and otherwise treble.
