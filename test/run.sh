@@ -13,6 +13,13 @@ code=0
 [ "$code" = 2 ]
 grep -q 'five or six notes' err
 
+# The key doesn't replace a worksheet that's printed to the same file.
+code=0
+"$PROGRAM" C4 D4 E4 G4 D4 --key puzzle.svg > puzzle.svg 2> err || code=$?
+[ "$code" = 2 ]
+grep -q -e '--key names the same file' err
+[ "$(grep -c 'Answer key' puzzle.svg)" = 0 ]
+
 # This melody is more than a day long. The page is kept, and no part of a WAV file is left.
 code=0
 "$PROGRAM" C4 D4 E4 G4 D4 --echoes 20000 --seed 1 --out long.svg --sound long.wav 2> err || code=$?
