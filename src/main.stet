@@ -29,23 +29,40 @@ fn report(exit_code: u8, message: Str) -> u8 {
 
 type SameFile { option: Text }
 
-// Two names can only be compared once the file exists, so this runs after the earlier one is saved.
-fn refuse_to_replace(earlier: Path?, path: Path, option: Str) {
-  if earlier is some(saved) and io.is_same_file(saved, path) { fail SameFile { option } }
+data Output { option: Text, path: Path }
+
+fn outputs(given: Options) -> List<Output> {
+  var all: List<Output> = [Output { option: "--out", path: given.out?.path() else "/dev/stdout" }]
+  if given.key is some(file) { all.push(Output { option: "--key", path: file.path() }) }
+  if given.sound is some(file) { all.push(Output { option: "--sound", path: file.path() }) }
+  all
+}
+
+// Fails if one output would replace another, or run into it. A device, such as /dev/null or a
+// terminal, keeps nothing and so can be shared.
+fn check_apart(all: [Output]) {
+  for at, later in all {
+    for earlier in all[..at] {
+      if io.is_same_file(earlier.path, later.path) and io.stat(later.path)?.kind != :char_device {
+        fail SameFile { option: later.option }
+      }
+    }
+  }
+}
+
+// Two names can only be compared once the file exists, so they're checked before each output.
+fn write<E>(given: Options, path: Path?, fill: fn(fn([u8]) fails io.Error) fails E | io.Error) {
+  check_apart(outputs(given))
+  io.save_or_print(path, fill)
 }
 
 fn write_all(given: Options, made: Puzzle, seed: u64) {
-  io.save_or_print(given.out?.path(), add => add(page.worksheet(made, seed)))
+  write(given, given.out?.path(), add => add(page.worksheet(made, seed)))
   if given.key is some(file) {
-    refuse_to_replace(given.out?.path(), file.path(), "--key")
-    io.save_or_print(file.path(), add => add(page.answer_key(made, seed)))
+    write(given, file.path(), add => add(page.answer_key(made, seed)))
   }
 
-  if given.sound is some(file) {
-    refuse_to_replace(given.out?.path(), file.path(), "--sound")
-    refuse_to_replace(given.key?.path(), file.path(), "--sound")
-    io.save_or_print(file.path(), add => sound.write_wav(made, add))
-  }
+  if given.sound is some(file) { write(given, file.path(), add => sound.write_wav(made, add)) }
 }
 
 fn main() -> u8 {

@@ -1,5 +1,5 @@
 // These tests run the real main on a simulated machine.
-import server/scenarios { CommandResult, read_file, read_file_bytes, run_command }
+import server/scenarios { CommandResult, read_file, read_file_bytes, run_command, write_file }
 
 const tune = "C4 D4 E4 G4 D4"
 
@@ -108,5 +108,17 @@ test "saves the sound, but never in place of a page" with scenarios {
       expect run_command("{short} --sound {name}").exit_code == 2
       expect read_file(name)?.starts_with("<svg ") == true
     }
+  })
+}
+
+test "writes nothing if two outputs name a file that's already there" with scenarios {
+  with_tool(() => {
+    write_file("old.svg", "last week's")
+    expect run_command("{tune} --key old.svg --sound ./old.svg") == CommandResult {
+      exit_code: 2,
+      stderr: "echoes: --sound names the same file as another output\n",
+    }
+
+    expect read_file("old.svg") == "last week's"
   })
 }
