@@ -214,3 +214,20 @@ test "the disguises take turns" (extra_echoes: Few, seed: u64) {
     )
   }
 }
+
+test "a wide leap in the motif doesn't make a wide range too cramped" {
+  // Each of these echoes is spoiled if the gap before it ends with a third.
+  request = each(
+    Request { ..lesson, motif: [47, 19, 47, 19, 21], learned: [:higher], low: 17, high: 50 },
+    Request {
+      ..lesson,
+      motif: [66, 65, 3, 2, 4],
+      learned: [:upside_down, :backward],
+      echo_count: 6,
+      near_miss_count: 5,
+      low: 0,
+      high: 68,
+    },
+  )
+  expect_fair(compose(request, 0, drafts: 1), request)
+}
