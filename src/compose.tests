@@ -231,3 +231,33 @@ test "a wide leap in the motif doesn't make a wide range too cramped" {
   )
   expect_fair(compose(request, 0, drafts: 1), request)
 }
+
+// If the motif's shape overlaps itself, the one note beside a figure can spoil it. A leap in the
+// motif puts the figures far apart, so that the gaps have little freedom to avoid that note.
+test "every motif with wide leaps that can overlap itself makes a fair puzzle at the first draft" {
+  (size, leap, disguise) = (each(5, 6), each(12, 30, 55), each(Disguise.all))
+  all_moves = [-leap, -2, -1, 0, 1, 2, leap]
+  for code in 0..all_moves.size.pow(size - 1) {
+    var heights: List<Int> = [0]
+    for i in 0..size - 1 {
+      heights.push(heights[i] + all_moves[code / all_moves.size.pow(i) % all_moves.size])
+    }
+
+    bottom = heights.min() else panic("a motif has notes")
+    span = (heights.max() else panic("a motif has notes")) - bottom
+    if not (leap <= span <= leap + 8) { continue }
+    tune: Motif = heights.map(height => Pitch(2 + height - bottom))
+    if not can_overlap(tune) { continue }
+    request = Request { ..lesson, motif: tune, learned: [disguise], low: 0, high: span + 5 }
+    expect_fair(compose(request, u64(code), drafts: 1), request)
+  }
+}
+
+// Whether a singable move before or after the motif can make a second run that looks like it.
+fn can_overlap(tune: [Pitch]) -> Bool {
+  [copy tune, tune.reversed()].any(notes => {
+    [-2, -1, 0, 1, 2].any(
+      move => looks_alike([Pitch(notes[0] + move)] + notes[..notes.size - 1], tune)
+    )
+  })
+}
