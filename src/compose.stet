@@ -21,11 +21,15 @@ type Draft {
   last_run: Size = 1,
   last_gap: Size = 1,
   near_misses: List<NearMiss> = [],
+  gaps_linger: Bool = false,
 }
   claim @can_start_line.size == @notes.size
 
-// One try nearly always works, unless the range has only a few notes.
+// One try nearly always works, unless the range has only a few notes or the motif has a wide leap.
 const max_tries = 1000
+
+// Once a plant has taken this many, the draft's long gaps get a few more notes.
+const tries_before_lingering = 100
 
 // In such a range, a figure may fit only next to certain others, so the order that's dealt matters.
 const max_drafts = 200
@@ -84,7 +88,8 @@ fn home_near(note: Pitch, request: Request) -> Pitch {
 // Adds a gap and then the run, and returns false if this try at the gap failed.
 fn Draft.lead_to(edit self, run: [Pitch], request: Request, edit rng: Rng) -> Bool {
   min_size = rng.between(puzzle.min_gap, 5)
-  steps = gap.fill(@notes.last_items(@last_run), run, min_size, request, edit rng) else return false
+  steps = gap.fill(@notes.last_items(@last_run), run, min_size, request, edit rng, @gaps_linger)
+    else return false
   @last_gap = @notes.size
   @notes.extend(steps)
   @notes.extend(run)
@@ -120,7 +125,8 @@ fn Draft.take_back(edit self, request: Request) {
 }
 
 fn Draft.plant(edit self, plant: Plant, previous: Plant?, request: Request, edit rng: Rng) {
-  for _ in 0..max_tries {
+  for tries in 0..max_tries {
+    if tries == tries_before_lingering { @gaps_linger = true }
     if @try_plant(plant, request, edit rng) { return }
   }
 

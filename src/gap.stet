@@ -65,19 +65,24 @@ fn repair(edit notes: List<Pitch>, first: Int, end: Int, request: Request, edit 
 // Returns at least `min_size` notes to go between two runs, or none if this try couldn't be
 // repaired. Each run has to be as long as the motif, or else be one end of the melody. Then no copy
 // can touch two gaps, and filling one can't spoil another.
+//
+// A long gap tends to fall behind and end in a rush of thirds, which can't be moved to repair a
+// copy. One that `lingers` has more notes once it's there, so it can lead into `after` in any way.
 pub fn fill(
   before: [Pitch],
   after: [Pitch],
   min_size: Int,
   request: Request,
   edit rng: Rng,
+  lingers: Bool = false,
 ) -> List<Pitch>? {
   distance = (after[0] - before[before.size - 1]).abs()
   size = max(min_size, distance * 3 / 4)
   var notes = copy before
   walk(edit notes, size, after[0], request, edit rng)
+  if lingers and size > min_size { walk(edit notes, min_size, after[0], request, edit rng) }
+  (first, end) = (before.size, notes.size)
   notes.extend(after)
-  first = before.size
-  if not repair(edit notes, first, first + size, request, edit rng) { return none }
-  copy notes[first..first + size]
+  if not repair(edit notes, first, end, request, edit rng) { return none }
+  copy notes[first..end]
 }
