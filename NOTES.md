@@ -4,6 +4,11 @@
 - **Where does an upside-down echo start?** On any note. Holding it to the motif's first note would often push it out of the range. A backward echo keeps the motif's own notes.
 - **Can an echo wear two disguises at once,** such as backward and also higher? No. Such a copy is kept out of the melody, as are one moved lower, an unchanged one, and one in a disguise that the class hasn't learned. So the stated number is right for a pupil who would count those too.
 - **Does rhythm belong to the motif?** No. The teacher types pitches, and the program chooses the rhythm.
+- **Should chance near misses be repaired too?** They aren't, and the key doesn't mark them. With `--near-misses 0`, over half of all melodies still have one, and the worksheet leaves out its warning. They never change the number of echoes.
+- **Should a long melody go on to a second sheet?** It makes one longer page, which has to be shrunk to print on A4. At the default counts, that happens to about one in ten puzzles with six notes in 3/4.
+- **Should a motif be allowed an accidental?** It isn't, so one in a harmonic minor, such as `A4 G#4 A4 B4 C5`, is refused.
+- **Should the counts have a limit?** They have none. An echo takes about 15 KB of memory, so a count in the millions can run out of it.
+- **Is a complete search worth having for a range of three notes?** There's none, so a few long puzzles that exist are refused. `D4 D4 D4 D4 C4 --range C4-E4` is refused for some seeds with 9 echoes, and for nearly all with 15.
 
 ## Rules that must always hold
 1. The melody has exactly as many echoes as the page says, measured in steps on the staff.
@@ -21,7 +26,7 @@
 - A motif that reads the same backward is its own backward echo, so there an unchanged copy does count.
 - The motif has to fit in the range, and so does each learned disguise. The default range runs from two steps below the motif to three above, and is at least an octave, within C0 to B9.
 - In a range of up to three notes, some motifs can't avoid accidental copies. In a range of three, those repeat one note and have a step at one end, as `C4 C4 C4 C4 D4` does. The program gives up after 200 drafts, and asks for a wider range.
-- Some of those motifs fit only if their copies come in a certain order. With more echoes or near misses than the default, the search may miss that order, so one seed can be refused where another isn't.
+- Some of those motifs fit only if their copies come in a certain order. With more echoes or near misses than the default, the search may miss that order, for some seeds or for all.
 - The staff has a key signature and no other accidentals. So the motif and the range's ends have to be spelled as in one major or natural minor scale.
 - The melody begins and ends on the scale's home note, if the range has one. Each line ends on a note that fills its bar.
 - The clef is bass if the middle of the range is below middle C, and otherwise treble.

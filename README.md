@@ -21,7 +21,7 @@ The proofs are about the notes, their lengths and the key's marks. They stop bef
 - Every bar of the melody has the right number of beats, and the bars have a place for each note.
 - The code that recognizes an echo agrees with the definition of each disguise, in steps on the staff.
 - The list of a disguise's copies has every one that fits the range, and no other.
-- The key has one mark for each echo, whose label names each learned disguise that fits it. It has one for each listed near miss, which points to its wrong note, and no others. Each echo's mark is handed to the code that draws it, and none is for the worksheet. That it then shows over the right notes, with the right number, is only tested.
+- The key has one mark for each echo, whose label names each learned disguise that fits it. It has one for each listed near miss, which points to its wrong note, and no others. Each echo's mark is handed to the code that draws it, and none is for the worksheet. That it then shows over the right notes, with the right number and no other disguise's name, is only tested, as is drawing the near misses.
 - The counts and the disguises of the request are those in the options. The default range holds the motif, and is at least an octave.
 
 **Checked on every run,** before anything is written. It's proved that no puzzle gets past the check unless:
@@ -33,7 +33,8 @@ The proofs are about the notes, their lengths and the key's marks. They stop bef
 - The gaps are singable: no move is wider than a third, except within an echo or a listed near miss.
 
 **Only tested:**
-- That a melody is found. For every motif in a range of two or three notes, with one disguise and the default counts, a model says whether it has to be refused. With several disguises, only examples are tried there.
+- That a melody is found. For every motif in a range of two or three notes, with one disguise and the default counts, a model says whether it has to be refused. With several disguises, only examples are tried there. In wider ranges, generated motifs are tried, and ones with wide leaps whose shape overlaps itself.
 - That the disguises take turns, that each echo and near miss stays on one line, and that the melody begins and ends at home.
-- Reading the command line, including the notes, the range, the scale and the meter, and saving the files.
+- Reading the command line, including the notes, the range, the scale and the meter.
+- Saving the files, and that no output replaces another or runs into it.
 - The drawing and the sound. test/solve.py reads the finished pages from the shapes of their ink: the clef, the key signature, each note's pitch and length, and the key's brackets, labels and rings. It solves the worksheet, and compares the key and the sound with that. It doesn't measure letters, so it wouldn't notice words that run into each other. It needs Python 3.10 or later.
