@@ -1,3 +1,5 @@
+import crc
+import ./key
 import ./motif { Motif }
 import ./rhythm { Meter }
 import ./scale { Scale }
@@ -157,6 +159,18 @@ test "a seed gives the melody that it always has" {
     28, 26, 27, 29, 31, 33, 35, 34, 33, 31, 34, 35, 34, 33, 32, 30, 31, 32, 33, 35, 32, 31, 30, 29,
     27, 28, 32, 30, 29, 28, 27, 26, 28,
   ]
+}
+
+fn checksum(echo_count: Int, near_miss_count: Int, meter: Meter) -> u32 {
+  made = compose(Request { ..lesson, echo_count, near_miss_count, meter }, 2)
+  lengths = made.bars.map(bar => bar.map(length => length.eighths))
+  marks = key.marks(made).map(mark => (mark.start, mark.labels, mark.wrong_note else -1))
+  crc.crc32(0, "{made.notes} {lengths} {marks}")
+}
+
+test "a seed gives the rhythm and the marks that it always has, for few copies or many" {
+  expect [checksum(1, 0, :two_four), checksum(5, 3, :three_four), checksum(100, 100, :four_four)]
+    == [1_663_735_262, 619_510_064, 3_010_971_681]
 }
 
 test "a copy that's a dead end is passed over for one that isn't" {
