@@ -2,8 +2,16 @@
 import server/scenarios { CommandResult, read_file, read_file_bytes, run_command, write_file }
 
 const tune = "C4 D4 E4 G4 D4"
+const warning = "Beware of near misses, which have one wrong note."
+const chance_note = "Near misses that came about by chance are not marked."
 
 fn with_tool(scene: fn()) { scenarios.run(main, autostart: false, scene) }
+
+// Returns the worksheet and the key, from a run that has to succeed and print nothing.
+fn saved_pages(arguments: Str) -> (Text, Text) {
+  expect run_command("{arguments} --out p.svg --key k.svg") == CommandResult {}
+  (read_file("p.svg") else panic("no worksheet"), read_file("k.svg") else panic("no key"))
+}
 
 test "prints a puzzle, or saves the same one" with scenarios {
   with_tool(() => {
@@ -34,6 +42,15 @@ test "the options reach the page" with scenarios {
     expect svg.contains(">backward<")
       and not svg.contains(">higher<")
       and not svg.contains("near miss")
+  })
+}
+
+test "warns of near misses even if none is planted, since some come by chance" with scenarios {
+  with_tool(() => {
+    // Notes 2 to 6 are D4 E4 F4 D4 E4, which is one note from the echo D4 E4 F4 A4 E4.
+    (worksheet, key) = saved_pages("{tune} --near-misses 0 --seed 1")
+    expect worksheet.contains(warning) and key.contains(warning)
+    expect key.contains(chance_note) and not worksheet.contains(chance_note)
   })
 }
 
