@@ -1,6 +1,7 @@
 import ./compose
 import ./motif { Motif }
 import ./pitch { Pitch }
+import ./rhythm { Meter }
 import ./scale { Scale }
 
 const lesson = Request {
@@ -26,6 +27,25 @@ test "the worksheet speaks only of what the puzzle has" {
   svg = worksheet(compose.compose(Request { ..lesson, echo_count: 1, near_miss_count: 0 }, 1), 1)
   expect svg.contains(">1 echo<") and svg.contains(">higher<") and svg.contains(">backward<")
   expect not svg.contains("upside down") and not svg.contains("near miss")
+}
+
+type Few = Int where 0 <= it <= 8
+
+test "every page warns of near misses, and only the key says that some aren't marked" (
+  first: Disguise,
+  others: List<Disguise>,
+  extra_echoes: Few,
+  near_miss_count: Few,
+  meter: Meter,
+  seed: u64,
+) {
+  learned = Disguise.all.filter(disguise => disguise == first or others.has(disguise))
+  request = Request { ..lesson, learned, echo_count: 1 + extra_echoes, near_miss_count, meter }
+  made = compose.compose(request, seed)
+  pages = [worksheet(made, seed), answer_key(made, seed)]
+  expect pages.map(svg => svg.count("Beware of near misses, which have one wrong note.")) == [1, 1]
+  expect pages.map(svg => svg.count("Near misses that came about by chance are not marked."))
+    == [0, 1]
 }
 
 test "a usual puzzle fits on A4, and a long one makes the page longer" {

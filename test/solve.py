@@ -11,6 +11,8 @@ import ink
 from notation import Staff, step
 
 ALL = ["higher", "upside down", "backward"]
+WARNING = "Beware of near misses, which have one wrong note."
+CHANCE_NOTE = "Near misses that came about by chance are not marked."
 
 
 def moves(notes):
@@ -23,6 +25,10 @@ class Page:
         self.motif, *self.lines = [Staff(shapes) for shapes in staves]
         self.melody = [note for line in self.lines for note in line.notes]
         self.words = [shape.text for shape in others if shape.text]
+        music_bottom = max(shape.bottom for shape in staves[-1])
+        self.foot = sorted((shape for shape in others if shape.text
+                            and shape.y - float(shape.style["font-size"]) > music_bottom),
+                           key=lambda shape: shape.x)
 
 
 def solve(notes, motif):
@@ -86,6 +92,22 @@ def check_bars(lines, beats):
         assert xs[-1] < line.bar_xs[-1] and min(moves(xs)) >= 15
 
 
+def span(words):
+    """Returns where a text begins and ends at most, if its letters average 0.6 of their size."""
+    width = 0.6 * float(words.style["font-size"]) * len(words.text)
+    left = words.x - width * {"start": 0, "end": 1}[words.style.get("text-anchor", "start")]
+    return left, left + width
+
+
+def check_warnings(page, key):
+    assert all(any(WARNING in words for words in sheet.words) for sheet in (page, key))
+    assert not any(CHANCE_NOTE in words for words in page.words)
+    settings, note = key.foot
+    assert note.text == CHANCE_NOTE
+    assert span(settings)[1] < span(note)[0], "the note runs into the seed"
+    assert span(note)[1] <= key.lines[-1].right, "the note runs into the margin"
+
+
 def check(typed, low, high, clef, beats, count, learned, *options, near_misses=3):
     """Makes a puzzle and checks it, and returns its worksheet. `clef` is the one to expect."""
     print(typed, low, high, beats, count, learned, *options)
@@ -113,6 +135,7 @@ def check(typed, low, high, clef, beats, count, learned, *options, near_misses=3
     assert key.melody == page.melody
     assert not any(line.brackets or line.captions for line in page.lines), "answers are given away"
     check_key(key, motif, learned, answers, near_misses)
+    check_warnings(page, key)
     return page
 
 
@@ -171,6 +194,9 @@ for number in range(10):
     check("A4 A4 A4 A4 A4", "G4", "B4", "treble", 4, 4, ["higher", "upside down"], *seed)
     check("C#4 D#4 E#4 D#4 B#4 A#4", "C#4", "C#5", "treble", 2, 9, ["upside down"], *seed)
     check("C0 B9 C0 D5 A9", "C0", "B9", "treble", 3, 1, ["upside down", "backward"], *seed)
+check("C4 D4 E4 G4 D4", "A3", "C5", "treble", 4, 5, ALL, "--seed", "1", near_misses=0)
+check("C#4 D#4 E#4 G#4 D#4", "A#3", "C#5", "treble", 3, 12, ALL,  # The widest foot.
+      "--scale", "A#m", "--seed", str(2 ** 64 - 1))
 check_signatures()
 check_sound("G4 F#4 D4 E4 B4", "D4", "E5", "treble", 3)
 check_sound("Eb3 Fb3 Ab3 Cb4 Bb3", "Cb3", "Eb4", "bass", 4)  # Cb4 sounds as B3.
