@@ -4,7 +4,6 @@
 - **Where does an upside-down echo start?** On any note. Holding it to the motif's first note would often push it out of the range. A backward echo keeps the motif's own notes.
 - **Can an echo wear two disguises at once,** such as backward and also higher? No. Such a copy is kept out of the melody, as are one moved lower, an unchanged one, and one in a disguise that the class hasn't learned. So the stated number is right for a pupil who would count those too.
 - **Does rhythm belong to the motif?** No. The teacher types pitches, and the program chooses the rhythm.
-- **Should chance near misses be repaired too?** They aren't, and the key doesn't mark them. With `--near-misses 0`, over half of all melodies still have one, and the worksheet leaves out its warning. They never change the number of echoes.
 - **Should a long melody go on to a second sheet?** It makes one longer page, which has to be shrunk to print on A4. At the default counts, that happens to about one in ten puzzles with six notes in 3/4.
 - **Should a motif be allowed an accidental?** It isn't, so one in a harmonic minor, such as `A4 G#4 A4 B4 C5`, is refused.
 - **Should the counts have a limit?** They have none. An echo takes about 15 KB of memory, so a count in the millions can run out of it.
@@ -18,11 +17,12 @@
 5. Every note stays in the chosen range.
 6. A near miss differs from an echo by exactly one note. There are at least two notes between any two echoes or near misses that the key marks.
 7. The notes between the hidden copies are singable: none is more than a third from its neighbors.
+8. Every page warns of near misses, and its foot has the seed that makes it again.
 
 ## Other rules
 - The learned disguises take turns, so each appears if there are enough echoes. There's at least one echo.
 - An echo or a near miss that was planted stays on one line.
-- A near miss has one note moved by a step or two. The gaps may make more near misses by chance, which the key doesn't mark.
+- A near miss has one note moved by a step or two. Those that come by chance aren't repaired or marked, since some motifs can't avoid them. The foot of the key says that they aren't marked, and the worksheet doesn't.
 - A motif that reads the same backward is its own backward echo, so there an unchanged copy does count.
 - The motif has to fit in the range, and so does each learned disguise. The default range runs from two steps below the motif to three above, and is at least an octave, within C0 to B9.
 - In a range of up to three notes, some motifs can't avoid accidental copies. In a range of three, those repeat one note and have a step at one end, as `C4 C4 C4 C4 D4` does. The program gives up after 200 drafts, and asks for a wider range.

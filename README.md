@@ -11,6 +11,8 @@ Build it with `stet release -o out/echoes`. Then:
 
 C4 is middle C. Name the disguises that the class has learned with `--higher`, `--upside-down` and `--backward`, or name none to get all three. Each run makes a new puzzle. To get one again, or its key, give the same options with the `--seed` from the foot of its page. `--help` lists the options and their defaults.
 
+A near miss is a copy with one wrong note. `--near-misses` counts those that are planted, which the key marks. More may come by chance, even with 0, and the key doesn't mark those. So every page warns of near misses.
+
 It exits with 2 for a request that it can't meet, and with 1 for a file that it can't save.
 
 ## How sure it is

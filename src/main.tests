@@ -33,15 +33,14 @@ test "the seed on the page makes the page again" with scenarios {
 
 test "the options reach the page" with scenarios {
   with_tool(() => {
-    svg = run_command(
+    (svg, key) = saved_pages(
       "E4 F#4 G4 B4 A4 F#4 --backward --echoes 2 --near-misses 0 --range D4-E5 --scale Em --meter 3/4"
-    ).stdout
+    )
     expect svg.contains(">2 echoes<")
       and svg.contains("E minor, range D4-E5")
       and svg.contains(">3</text>")
-    expect svg.contains(">backward<")
-      and not svg.contains(">higher<")
-      and not svg.contains("near miss")
+    expect svg.contains(">backward<") and not svg.contains(">higher<")
+    expect not key.contains(">near miss (")
   })
 }
 

@@ -7,14 +7,15 @@ import ./rhythm
 import ./scale { Scale }
 
 // Hides a motif of five or six notes, such as C4 D4 E4 G4 D4, in a melody, and prints the puzzle
-// as an SVG page. If you name no disguise, it uses all three.
+// as an SVG page. If you name no disguise, it uses all three. A near miss is a copy that has one
+// wrong note.
 pub data Options {
   notes: List<Text>,      // the motif, where C4 is middle C, as in C4, F#4 or Bb3
   higher: Bool,           // hide copies that are moved higher
   upside_down: Bool,      // hide copies that are turned upside down
   backward: Bool,         // hide copies that are played backward
   echoes: EchoCount = 5,  // how many copies to hide
-  near_misses: Size = 3,  // how many copies to add that have one wrong note
+  near_misses: Size = 3,  // how many near misses to plant: more may come by chance, even with 0
   range: Text?,           // such as C4-E5 (default: a little wider than the motif)
   scale: Text?,           // such as G, Bb or Em (default: the simplest major scale that fits)
   meter: Text = "4/4",    // 2/4, 3/4 or 4/4

@@ -85,15 +85,11 @@ fn draw_motif(request: Request) -> (Html, Int) {
 }
 
 fn draw_task(request: Request) -> Html {
-  warning = if request.near_miss_count == 0 {
-    ""
-  } else {
-    " Beware of near misses, which have one wrong note."
-  }
-
+  // Even if none is planted, some may come by chance.
+  warning = "Beware of near misses, which have one wrong note."
   """
     <text font-size="18">This melody hides exactly <tspan font-weight="bold">{request.echo_count.with_noun("echo", "echoes")}</tspan> of the motif. Bracket each echo and name its disguise.</text>
-    <text y="23" font-size="14">Count steps on the staff, and ignore the rhythm and the bar lines.{warning}</text>
+    <text y="23" font-size="14">Count steps on the staff, and ignore the rhythm and the bar lines. {warning}</text>
     """
 }
 
@@ -133,12 +129,19 @@ fn stack(lines: [Line], room: Int) -> (Html, Int) {
   (Html.join(drawn), lines.size * spacing)
 }
 
-fn draw_page(request: Request, seed: u64, subtitle: Html, lines: [Line]) -> Text {
+fn draw_page(request: Request, seed: u64, subtitle: Html, lines: [Line], footnote: Str?) -> Text {
   (motif_drawing, motif_height) = draw_motif(request)
   task_top = header_top + motif_height + 44
   melody_top = task_top + 30
   (melody, melody_height) = stack(lines, min_page_height - footer_height - melody_top)
   height = max(melody_top + melody_height + footer_height, min_page_height)
+  foot = height - 40
+  note: Html = if footnote is some(words) {
+    "<text x='{page_width - margin}' y='{foot}' font-size='12' text-anchor='end'>{words}</text>"
+  } else {
+    ""
+  }
+
   svg: Html = """
     <svg xmlns="http://www.w3.org/2000/svg" width="210mm" height="{height * 7 / 30}mm" viewBox="0 0 {page_width} {height}" font-family="Helvetica, Arial, Liberation Sans, sans-serif" font-size="15">
     <rect width="{page_width}" height="{height}" fill="#fff"/>
@@ -148,7 +151,7 @@ fn draw_page(request: Request, seed: u64, subtitle: Html, lines: [Line]) -> Text
     {glyphs.at(margin, header_top, motif_drawing)}
     {glyphs.at(margin, task_top, draw_task(request))}
     {glyphs.at(margin, melody_top, melody)}
-    <text x="{margin}" y="{height - 40}" font-size="12" fill="#666">{request.scale.name()}, range {request.range_text()}, seed {seed}</text>
+    <text x="{margin}" y="{foot}" font-size="12" fill="#666">{request.scale.name()}, range {request.range_text()}, seed {seed}</text>{note}
     </svg>
     """
   svg.xml() + "\n"
@@ -159,7 +162,7 @@ pub fn worksheet(made: Puzzle, seed: u64) -> Text {
   claim key.Mark.draw never called
 
   name: Html = `<text x="-250">Name</text><path d="M-202 2H0" stroke="#000"/>`
-  draw_page(made.request, seed, name, draw_melody(made))
+  draw_page(made.request, seed, name, draw_melody(made), footnote: none)
 }
 
 // The same page for the teacher, with the answers marked.
@@ -195,5 +198,6 @@ pub fn answer_key(made: Puzzle, seed: u64) -> Text {
     seed,
     `<text text-anchor="end" font-size="24" font-weight="bold" fill="#b91c1c">Answer key</text>`,
     lines,
+    footnote: "Near misses that came about by chance are not marked.",
   )
 }

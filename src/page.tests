@@ -23,10 +23,10 @@ test "the worksheet has every note and bar, and states the task" (seed: u64) {
   expect svg.contains(">5 echoes<") and svg.contains("seed {seed}<")
 }
 
-test "the worksheet speaks only of what the puzzle has" {
+test "the worksheet names only the disguises that the class has learned" {
   svg = worksheet(compose.compose(Request { ..lesson, echo_count: 1, near_miss_count: 0 }, 1), 1)
   expect svg.contains(">1 echo<") and svg.contains(">higher<") and svg.contains(">backward<")
-  expect not svg.contains("upside down") and not svg.contains("near miss")
+  expect not svg.contains("upside down")
 }
 
 type Few = Int where 0 <= it <= 8

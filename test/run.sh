@@ -2,7 +2,9 @@
 # Tests the output and exit codes of the built program, $PROGRAM. It runs in an empty folder.
 set -eu
 
-"$PROGRAM" --help | grep -q usage
+"$PROGRAM" --help > help
+grep -q usage help
+grep -q -e '--near-misses .* to plant: more may come by chance, even with 0' help
 
 "$PROGRAM" C4 D4 E4 G4 D4 --seed 7 > printed.svg
 "$PROGRAM" "C4 D4 E4 G4 D4" --seed 7 --out saved.svg
