@@ -92,6 +92,28 @@ test "says what's wrong with a request, and saves nothing" with scenarios {
   })
 }
 
+test "refuses a count above 100, and saves nothing" with scenarios {
+  with_tool(() => {
+    for (arguments, option) in [
+      ("--echoes 101 --out p.svg --key k.svg", "--echoes"),
+      ("--echoes 1 --near-misses 101", "--near-misses"),
+      ("--echoes 99999999999", "--echoes"),
+    ] {
+      refused = run_command("{tune} {arguments}")
+      expect refused.exit_code == 2 and refused.stdout == ""
+      expect refused.stderr.contains(option) and refused.stderr.contains("100")
+      expect read_file("p.svg") is none and read_file("k.svg") is none
+    }
+  })
+}
+
+test "marks 100 echoes and 100 near misses" with scenarios {
+  with_tool(() => {
+    (_, key) = saved_pages("{tune} --echoes 100 --near-misses 100 --seed 2")
+    expect key.count("class=\"echo\"") == 100 and key.count("class=\"near-miss\"") == 100
+  })
+}
+
 test "reports a file that can't be saved" with scenarios {
   with_tool(() => {
     expect run_command("{tune} -o missing/out.svg") == CommandResult {
