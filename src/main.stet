@@ -66,6 +66,13 @@ fn write_all(given: Options, made: Puzzle, seed: u64) {
 }
 
 fn main() -> u8 {
+  // No work begins on a count that's too large, and nothing is written without a puzzle.
+  claim before compose.compose(asked, _, _) {
+    1 <= asked.echo_count <= 100 and 0 <= asked.near_miss_count <= 100
+  }
+
+  claim before io.save_or_print(_, _) { compose.compose returned _ }
+
   given = cli.read<Options>("echoes") catch e { return cli.report(e) }
   request = given.request() catch mistake { return report(request_error, mistake.message) }
   seed = given.seed else u64(Random.below(fresh_seeds))

@@ -107,10 +107,28 @@ test "refuses a count above 100, and saves nothing" with scenarios {
   })
 }
 
-test "marks 100 echoes and 100 near misses" with scenarios {
+test "a count that's out of range is told its limits, however many digits it has" with scenarios {
+  (option, limits, other) =
+    each(("--echoes", "1 to 100", "--near-misses 0"), ("--near-misses", "0 to 100", "--echoes 1"))
   with_tool(() => {
-    (_, key) = saved_pages("{tune} --echoes 100 --near-misses 100 --seed 2")
-    expect key.count("class=\"echo\"") == 100 and key.count("class=\"near-miss\"") == 100
+    for count in ["-1", "101"] + List.filled_by(42, more => "999" + "9".repeat(more)) {
+      expect run_command("{tune} {other} {option} {count} -o p.svg --key k.svg --sound t.wav")
+        == CommandResult {
+          exit_code: 2,
+          stderr: "echoes: {option} must be {limits} (see --help)\n",
+        }
+
+      expect ["p.svg", "k.svg", "t.wav"].all(name => read_file_bytes(name) is none)
+    }
+  })
+}
+
+test "takes either count up to 100, whatever the other is" with scenarios {
+  (echoes, near_misses) = (each(1, 99, 100), each(0, 99, 100))
+  with_tool(() => {
+    (_, key) = saved_pages("{tune} --echoes {echoes} --near-misses {near_misses} --seed 2")
+    expect key.count("class=\"echo\"") == echoes
+    expect key.count("class=\"near-miss\"") == near_misses
   })
 }
 
