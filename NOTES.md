@@ -6,7 +6,6 @@
 - **Does rhythm belong to the motif?** No. The teacher types pitches, and the program chooses the rhythm.
 - **Should a long melody go on to a second sheet?** It makes one longer page, which has to be shrunk to print on A4. At the default counts, that happens to about one in ten puzzles with six notes in 3/4.
 - **Should a motif be allowed an accidental?** It isn't, so one in a harmonic minor, such as `A4 G#4 A4 B4 C5`, is refused.
-- **Should the counts have a limit?** They have none. An echo takes about 15 KB of memory, so a count in the millions can run out of it.
 - **Is a complete search worth having for a range of three notes?** There's none, so a few long puzzles that exist are refused. `D4 D4 D4 D4 C4 --range C4-E4` is refused for some seeds with 9 echoes, and for nearly all with 15.
 
 ## Rules that must always hold
@@ -18,9 +17,11 @@
 6. A near miss differs from an echo by exactly one note. There are at least two notes between any two echoes or near misses that the key marks.
 7. The notes between the hidden copies are singable: none is more than a third from its neighbors.
 8. Every page warns of near misses, and its foot has the seed that makes it again.
+9. A count over its limit of 100 is refused, and nothing is written.
+10. Within the limits, the same options and seed give the same melody, marks and sound as they did in earlier versions.
 
 ## Other rules
-- The learned disguises take turns, so each appears if there are enough echoes. There's at least one echo.
+- The learned disguises take turns, so each appears if there are enough echoes.
 - An echo or a near miss that was planted stays on one line.
 - A near miss has one note moved by a step or two. Those that come by chance aren't repaired or marked, since some motifs can't avoid them. The foot of the key says that they aren't marked, and the worksheet doesn't.
 - A motif that reads the same backward is its own backward echo, so there an unchanged copy does count.

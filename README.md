@@ -13,6 +13,8 @@ C4 is middle C. Name the disguises that the class has learned with `--higher`, `
 
 A near miss is a copy with one wrong note. `--near-misses` counts those that are planted, which the key marks. More may come by chance, even with 0, and the key doesn't mark those. So every page warns of near misses.
 
+`--echoes` takes 1 to 100, and `--near-misses` takes 0 to 100, each regardless of the other.
+
 It exits with 2 for a request that it can't meet, and with 1 for a file that it can't save.
 
 ## How sure it is

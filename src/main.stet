@@ -5,7 +5,7 @@ import system
 import ./compose { Refusal }
 import ./options { Options }
 import ./page
-import ./puzzle { Puzzle, Request }
+import ./puzzle { Puzzle, Request, max_count }
 import ./sound
 
 const request_error = 2
@@ -25,6 +25,17 @@ fn explain(refusal: Refusal, request: Request) -> Text {
 
 fn report(exit_code: u8, message: Str) -> u8 {
   io.report(exit_code, "echoes: {system.unquoted_line(message)}")
+}
+
+// cli's own message leaves out the limits if a count has too many digits for an Int.
+fn report_usage(e: cli.Error) -> u8 {
+  least = match (e.reason, e.name.unquoted()) {
+    (:invalid, "--echoes") => 1
+    (:invalid, "--near-misses") => 0
+    else => return cli.report(e)
+  }
+
+  report(request_error, "{e.name} must be {least} to {max_count} (see --help)")
 }
 
 type SameFile { option: Text }
@@ -73,7 +84,7 @@ fn main() -> u8 {
 
   claim before io.save_or_print(_, _) { compose.compose returned _ }
 
-  given = cli.read<Options>("echoes") catch e { return cli.report(e) }
+  given = cli.read<Options>("echoes") catch e { return report_usage(e) }
   request = given.request() catch mistake { return report(request_error, mistake.message) }
   seed = given.seed else u64(Random.below(fresh_seeds))
   made = compose.compose(request, seed) catch refusal {

@@ -2,7 +2,7 @@
 import cli
 import ./motif { Disguise, Motif }
 import ./pitch { Pitch, Spelling }
-import ./puzzle { EchoCount, Request }
+import ./puzzle { EchoCount, NearMissCount, Request }
 import ./rhythm
 import ./scale { Scale }
 
@@ -10,19 +10,19 @@ import ./scale { Scale }
 // as an SVG page. If you name no disguise, it uses all three. A near miss is a copy that has one
 // wrong note.
 pub data Options {
-  notes: List<Text>,      // the motif, where C4 is middle C, as in C4, F#4 or Bb3
-  higher: Bool,           // hide copies that are moved higher
-  upside_down: Bool,      // hide copies that are turned upside down
-  backward: Bool,         // hide copies that are played backward
+  notes: List<Text>,  // the motif, where C4 is middle C, as in C4, F#4 or Bb3
+  higher: Bool,  // hide copies that are moved higher
+  upside_down: Bool,  // hide copies that are turned upside down
+  backward: Bool,  // hide copies that are played backward
   echoes: EchoCount = 5,  // how many copies to hide
-  near_misses: Size = 3,  // how many near misses to plant: more may come by chance, even with 0
-  range: Text?,           // such as C4-E5 (default: a little wider than the motif)
-  scale: Text?,           // such as G, Bb or Em (default: the simplest major scale that fits)
-  meter: Text = "4/4",    // 2/4, 3/4 or 4/4
-  seed: u64?,             // make the same puzzle again, by the number at the foot of its page
-  out: cli.File?,         // save the puzzle here, and don't print it
-  key: cli.File?,         // also save the answer key, as SVG
-  sound: cli.File?,       // also save the motif and the melody, as WAV
+  near_misses: NearMissCount = 3,  // how many to plant: more may come by chance, even with 0
+  range: Text?,  // such as C4-E5 (default: a little wider than the motif)
+  scale: Text?,  // such as G, Bb or Em (default: the simplest major scale that fits)
+  meter: Text = "4/4",  // 2/4, 3/4 or 4/4
+  seed: u64?,  // make the same puzzle again, by the number at the foot of its page
+  out: cli.File?,  // save the puzzle here, and don't print it
+  key: cli.File?,  // also save the answer key, as SVG
+  sound: cli.File?,  // also save the motif and the melody, as WAV
 }
 
 Options is cli.Cli {

@@ -5,14 +5,17 @@ import ./pitch { Pitch }
 import ./rhythm { Bar, Meter }
 import ./scale { Scale }
 
-pub type EchoCount = Int where 1 <= it <= 1 << 56  // Any Size but 0.
+pub const max_count = 100
+
+pub type EchoCount = Int where 1 <= it <= max_count
+pub type NearMissCount = Int where 0 <= it <= max_count
 
 // What the teacher asks for.
 pub data Request {
   motif: Motif,
   learned: List<Disguise>,
   echo_count: EchoCount,
-  near_miss_count: Size,
+  near_miss_count: NearMissCount,
   low: Pitch,
   high: Pitch,
   scale: Scale,

@@ -4,7 +4,8 @@ set -eu
 
 "$PROGRAM" --help > help
 grep -q usage help
-grep -q -e '--near-misses .* to plant: more may come by chance, even with 0' help
+grep -q -e '--echoes .*(1 to 100)' help
+grep -q -e '--near-misses .* to plant: more may come by chance, even with 0 (0 to 100)' help
 
 "$PROGRAM" C4 D4 E4 G4 D4 --seed 7 > printed.svg
 "$PROGRAM" "C4 D4 E4 G4 D4" --seed 7 --out saved.svg
@@ -21,11 +22,3 @@ code=0
 [ "$code" = 2 ]
 grep -q -e '--key names the same file' err
 [ "$(grep -c 'Answer key' puzzle.svg)" = 0 ]
-
-# This melody is more than a day long. The page is kept, and no part of a WAV file is left.
-code=0
-"$PROGRAM" C4 D4 E4 G4 D4 --echoes 20000 --seed 1 --out long.svg --sound long.wav 2> err || code=$?
-[ "$code" = 2 ]
-grep -q 'too long for a WAV file' err
-[ -s long.svg ]
-[ ! -e long.wav ]

@@ -120,7 +120,7 @@ def check(typed, low, high, clef, beats, count, learned, *options, near_misses=3
     page, key = Page("page.svg"), Page("key.svg")
     for sheet in page, key:
         assert [note.name for note in sheet.motif.notes] == typed.split() == sheet.motif.captions
-        assert any(f"exactly {count:,} echo" in words for words in sheet.words)
+        assert any(f"exactly {count} echo" in words for words in sheet.words)
         assert [words for words in sheet.words if words in ALL] == learned
         for staff in [sheet.motif] + sheet.lines:
             assert staff.clef == clef and staff.signature == page.motif.signature
@@ -201,5 +201,5 @@ check_signatures()
 check_sound("G4 F#4 D4 E4 B4", "D4", "E5", "treble", 3)
 check_sound("Eb3 Fb3 Ab3 Cb4 Bb3", "Cb3", "Eb4", "bass", 4)  # Cb4 sounds as B3.
 
-# There's no limit on the size. This one is some hundreds of pages long.
-check("C4 D4 E4 F4 G4", "A3", "E5", "treble", 4, 2000, ALL, "--seed", "1", near_misses=2000)
+# The most that can be asked for.
+check("C4 D4 E4 F4 G4", "A3", "E5", "treble", 4, 100, ALL, "--seed", "1", near_misses=100)
