@@ -32,6 +32,6 @@
 - The melody begins and ends on the scale's home note, if the range has one. Each line ends on a note that fills its bar.
 - The clef is bass if the middle of the range is below middle C, and otherwise treble.
 - The page is A4, which holds about eight echoes and near misses in 3/4, and twelve in 4/4. A longer melody makes one longer page.
-- The sound is the motif, a rest and then the melody, at 90 beats a minute. One that's too long for WAV (13 hours) is refused.
+- The sound is the motif, a rest and then the melody, at 90 beats a minute.
 - The worksheet is written first, then the key, then the sound. If one fails, the earlier ones stay.
 - No two of them may go to the same file or pipe, and a printed worksheet counts. That's refused before anything is written, or if the file is new, as soon as one of them has been saved there. They may share a terminal or /dev/null.

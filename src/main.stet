@@ -94,7 +94,6 @@ fn main() -> u8 {
   write_all(given, made, seed) catch e {
     return match e {
       SameFile(same) => report(request_error, "{same.option} names the same file as another output")
-      sound.TooLong(_) => report(request_error, "the melody is too long for a WAV file")
       io.Error(reason) => report(output_error, "{reason}")
     }
   }

@@ -3,8 +3,6 @@ import math { tau }
 import ./pitch { Spelling }
 import ./puzzle { Puzzle }
 
-pub type TooLong {}
-
 // A note or a rest.
 data Tone { note: Spelling?, eighths: Int }
 
@@ -62,11 +60,12 @@ fn Tone.samples(self) -> List<u8> {
   bytes
 }
 
-// Fails if the sound is too long for the format's 32-bit sizes.
+// The format's 32-bit sizes hold 146,087 eighths. The counts' limits keep a melody under 13,000
+// notes, which would fit even if each were a whole note.
 fn header(eighths: Int) -> List<u8> {
   data_size = eighths * samples_per_eighth * bytes_per_sample
   var bytes = copy "RIFF".bytes
-  bytes.put_le32(u32.of(header_size - 8 + data_size) else fail TooLong {})
+  bytes.put_le32(u32(header_size - 8 + data_size))
   bytes.extend("WAVEfmt ")
   bytes.put_le32(16)  // The size of the next six fields.
   bytes.put_le16(1)   // Uncompressed.

@@ -21,5 +21,4 @@ test "the header gives the sizes, up to the most that the format can hold" {
   expect bytes.size == header_size
   expect bytes.le32(4) == 88_236 and bytes.le32(40) == 88_200
   expect header(146_087).le32(40) == 4_294_957_800
-  expect header(146_088) fails TooLong {}
 }

@@ -22,3 +22,12 @@ code=0
 [ "$code" = 2 ]
 grep -q -e '--key names the same file' err
 [ "$(grep -c 'Answer key' puzzle.svg)" = 0 ]
+
+# The most copies, each a whole range from the next, make about the longest sound. It fits in a WAV.
+{
+  "$PROGRAM" C0 C0 C0 D0 B9 B9 --upside-down --range C0-B9 --meter 3/4 --seed 1 \
+    --echoes 100 --near-misses 100 --out long.svg --sound /dev/stdout
+  touch finished
+} | wc -c > size
+[ -e finished ]
+[ "$(cat size)" -gt 500000000 ]
