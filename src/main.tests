@@ -23,11 +23,27 @@ test "prints a puzzle, or saves the same one" with scenarios {
   })
 }
 
-test "the seed on the page makes the page again" with scenarios {
+test "the seed on either page makes both pages again" with scenarios {
   with_tool(() => {
-    first = run_command(tune).stdout
-    (seed, _) = first.split_text(", seed ").get(1)?.cut('<') else panic("the page has no seed")
-    expect run_command("{tune} --seed {seed}").stdout == first
+    first = saved_pages(tune)
+    for svg in [first.0, first.1] {
+      (seed, _) = svg.split_text(", seed ").get(1)?.cut('<') else panic("the page has no seed")
+      expect saved_pages("{tune} --seed {seed}") == first
+    }
+  })
+}
+
+test "both pages show the seed that was given" with scenarios {
+  with_tool(() => {
+    (worksheet, key) = saved_pages("E4 F#4 G4 B4 A4 F#4 --scale Em --meter 3/4 --seed 123456")
+    expect worksheet.contains(", seed 123456<") and key.contains(", seed 123456<")
+  })
+}
+
+test "both pages warn of the near misses that are planted by default" with scenarios {
+  with_tool(() => {
+    (worksheet, key) = saved_pages("{tune} --seed 7")
+    expect worksheet.contains(warning) and key.contains(warning)
   })
 }
 

@@ -54,10 +54,11 @@ test "a usual puzzle fits on A4, and a long one makes the page longer" {
     .contains("height=\"297mm\"")
 }
 
-test "the key has every mark, and the worksheet gives none away" (seed: u64) {
+test "the key has every mark and the seed, and the worksheet gives none away" (seed: u64) {
   made = compose.compose(lesson, seed)
   (pupil, teacher) = (worksheet(made, seed), answer_key(made, seed))
   expect teacher.count("class=\"echo\"") == 5 and teacher.count("class=\"near-miss\"") == 3
+  expect teacher.contains("seed {seed}<")
   expect not pupil.contains("class=\"echo\"") and not pupil.contains("class=\"near-miss\"")
 }
 

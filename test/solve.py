@@ -125,6 +125,7 @@ def check(typed, low, high, clef, beats, count, learned, *options, near_misses=3
         for staff in [sheet.motif] + sheet.lines:
             assert staff.clef == clef and staff.signature == page.motif.signature
         check_bars(sheet.lines, beats)
+        assert sheet.foot[0].text.endswith(f", seed {options[options.index('--seed') + 1]}")
 
     motif, notes = ([note.step for note in each] for each in (page.motif.notes, page.melody))
     assert step(low) <= min(notes) and max(notes) <= step(high)
