@@ -1,12 +1,7 @@
 # Notes
 
 ## Open questions about the spec
-- **Where does an upside-down echo start?** On any note. Holding it to the motif's first note would often push it out of the range. A backward echo keeps the motif's own notes.
-- **Can an echo wear two disguises at once,** such as backward and also higher? No. Such a copy is kept out of the melody, as are one moved lower, an unchanged one, and one in a disguise that the class hasn't learned. So the stated number is right for a pupil who would count those too.
-- **Does rhythm belong to the motif?** No. The teacher types pitches, and the program chooses the rhythm.
-- **Should a long melody go on to a second sheet?** It makes one longer page, which has to be shrunk to print on A4. At the default counts, that happens to about one in ten puzzles with six notes in 3/4.
-- **Should a motif be allowed an accidental?** It isn't, so one in a harmonic minor, such as `A4 G#4 A4 B4 C5`, is refused.
-- **Is a complete search worth having for a range of three notes?** There's none, so a few long puzzles that exist are refused. `D4 D4 D4 D4 C4 --range C4-E4` is refused for some seeds with 9 echoes, and for nearly all with 15.
+None.
 
 ## Rules that must always hold
 1. The melody has exactly as many echoes as the page says, measured in steps on the staff.
@@ -21,17 +16,20 @@
 10. Within the limits, the same options and seed give the same melody, marks and sound as they did in earlier versions.
 
 ## Other rules
+- An upside-down echo may start on any note. A backward echo keeps the motif's own notes.
+- Disguises aren't combined. A copy that wears two at once is kept out of the melody, as are one moved lower, an unchanged one, and one in a disguise that the class hasn't learned.
+- A motif that's typed as pitches has no rhythm of its own. The program chooses the rhythm.
 - The learned disguises take turns, so each appears if there are enough echoes.
 - An echo or a near miss that was planted stays on one line.
 - A near miss has one note moved by a step or two. Those that come by chance aren't repaired or marked, since some motifs can't avoid them. The foot of the key says that they aren't marked, and the worksheet doesn't.
 - A motif that reads the same backward is its own backward echo, so there an unchanged copy does count.
 - The motif has to fit in the range, and so does each learned disguise. The default range runs from two steps below the motif to three above, and is at least an octave, within C0 to B9.
 - In a range of up to three notes, some motifs can't avoid accidental copies. In a range of three, those repeat one note and have a step at one end, as `C4 C4 C4 C4 D4` does. The program gives up after 200 drafts, and asks for a wider range.
-- Some of those motifs fit only if their copies come in a certain order. With more echoes or near misses than the default, the search may miss that order, for some seeds or for all.
-- The staff has a key signature and no other accidentals. So the motif and the range's ends have to be spelled as in one major or natural minor scale.
+- Some of those motifs fit only if their copies come in a certain order. A range of three notes gets no complete search, so with more echoes or near misses than the default, that order may be missed, for some seeds or for all. `D4 D4 D4 D4 C4 --range C4-E4` is refused for some seeds with 9 echoes, and for nearly all with 15.
+- The staff has a key signature and no other accidentals. So the motif and the range's ends have to be spelled as in one major or natural minor scale, and `A4 G#4 A4 B4 C5` is refused.
 - The melody begins and ends on the scale's home note, if the range has one. Each line ends on a note that fills its bar.
 - The clef is bass if the middle of the range is below middle C, and otherwise treble.
-- The page is A4, which holds about eight echoes and near misses in 3/4, and twelve in 4/4. A longer melody makes one longer page.
+- The page is A4, which holds about eight echoes and near misses in 3/4, and twelve in 4/4. A longer melody makes one longer page, and never a second sheet.
 - The sound is the motif, a rest and then the melody, at 90 beats a minute.
 - The worksheet is written first, then the key, then the sound. If one fails, the earlier ones stay.
 - No two of them may go to the same file or pipe, and a printed worksheet counts. That's refused before anything is written, or if the file is new, as soon as one of them has been saved there. They may share a terminal or /dev/null.

@@ -15,6 +15,8 @@ A near miss is a copy with one wrong note. `--near-misses` counts those that are
 
 `--echoes` takes 1 to 100, and `--near-misses` takes 0 to 100, each regardless of the other.
 
+A long melody makes one page that's longer than A4. Print that with "fit to page".
+
 It exits with 2 for a request that it can't meet, and with 1 for a file that it can't save.
 
 ## How sure it is
