@@ -29,7 +29,7 @@ The proofs are about the notes, their lengths and the key's marks. They stop bef
 - The list of a disguise's copies has every one that fits the range, and no other.
 - The key has one mark for each echo, whose label names each learned disguise that fits it. It has one for each listed near miss, which points to its wrong note, and no others. Each echo's mark is handed to the code that draws it, and none is for the worksheet. That it then shows over the right notes, with the right number and no other disguise's name, is only tested, as is drawing the near misses.
 - The counts and the disguises of the request are those in the options. The default range holds the motif, and is at least an octave.
-- No melody is begun with a count outside its limits, and nothing is saved or printed as a page or a sound until a puzzle has been made. That every count within the limits is accepted, and the refusal's message and exit code, are only tested.
+- No melody is begun with a count outside its limits, and no file is saved until a puzzle has been made. That every count within the limits is accepted, and the refusal's message and exit code, are only tested.
 
 **Checked on every run,** before anything is written. It's proved that no puzzle gets past the check unless:
 - The melody has exactly the stated number of echoes. Disguises that make identical notes count as one.
@@ -44,6 +44,6 @@ The proofs are about the notes, their lengths and the key's marks. They stop bef
 - That the disguises take turns, that each echo and near miss stays on one line, and that the melody begins and ends at home.
 - Reading the command line, including the notes, the range, the scale and the meter.
 - That every page has the warning and the seed that makes it again, and that only the key has the note on near misses that come by chance.
-- That a seed gives the same puzzle as in earlier versions, for a few requests, and that the longest melodies fit in a WAV file.
+- That a seed gives the same puzzle as in earlier versions, for a few requests, and that one of the longest melodies fits in a WAV file.
 - Saving the files, and that no output replaces another or runs into it.
 - The drawing and the sound. test/solve.py reads the finished pages from the shapes of their ink: the clef, the key signature, each note's pitch and length, and the key's brackets, labels and rings. It solves the worksheet, and compares the key and the sound with that. It doesn't measure letters, apart from an estimate at the foot of the key, so elsewhere it wouldn't notice words that run into each other. It needs Python 3.10 or later.

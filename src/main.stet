@@ -83,6 +83,7 @@ fn main() -> u8 {
   }
 
   claim before io.save_or_print(_, _) { compose.compose returned _ }
+  claim never uses files except [io.save_or_print, io.is_same_file, io.stat]
 
   given = cli.read<Options>("echoes") catch e { return report_usage(e) }
   request = given.request() catch mistake { return report(request_error, mistake.message) }
