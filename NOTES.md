@@ -13,12 +13,19 @@ None.
 7. The notes between the hidden copies are singable: none is more than a third from its neighbors.
 8. Every page warns of near misses, and its foot has the seed that makes it again.
 9. A count over its limit of 100 is refused, and nothing is written.
-10. Within the limits, the same options and seed give the same melody, marks and sound as they did in earlier versions.
+10. Within the limits, the same options and seed give the same melody, marks and sound as they did in earlier versions. Without `--rhythm`, they give the same pages too.
+11. With a rhythm, every echo and planted near miss has the motif's lengths and its place in the bar, mirrored if it's backward.
 
 ## Other rules
 - An upside-down echo may start on any note. A backward echo keeps the motif's own notes.
 - Disguises aren't combined. A copy that wears two at once is kept out of the melody, as are one moved lower, an unchanged one, and one in a disguise that the class hasn't learned.
-- A motif that's typed as pitches has no rhythm of its own. The program chooses the rhythm.
+- Without `--rhythm`, the motif has no rhythm of its own, and the program chooses one for each echo.
+- An echo that the key calls both backward and something else takes the backward rhythm, and a near miss of it is labeled backward. If the class hasn't learned backward, no copy is mirrored.
+- Rhythm never decides what's an echo. No other run has the motif's shape, whatever its rhythm, but one may have its rhythm.
+- The notes in between have easy rhythms, with no rests or ties. With a rhythm, each gap has enough notes to finish a bar, fill another and lead up to the next copy, so an awkward rhythm makes a longer melody.
+- With a rhythm, a line holds any number of bars. Its notes are no more crowded than they can be without one.
+- With a rhythm, both pages draw the motif in it, with the time signature and bar lines, and say that the rhythm is a clue. The motif's notes are evenly spaced, and no bar line closes a last bar that's incomplete.
+- Two eighths are beamed only if they fill one beat. Any other eighth has a flag.
 - The learned disguises take turns, so each appears if there are enough echoes.
 - An echo or a near miss that was planted stays on one line.
 - A near miss has one note moved by a step or two. Those that come by chance aren't repaired or marked, since some motifs can't avoid them. The foot of the key says that they aren't marked, and the worksheet doesn't.
@@ -29,7 +36,7 @@ None.
 - The staff has a key signature and no other accidentals. So the motif and the range's ends have to be spelled as in one major or natural minor scale, and `A4 G#4 A4 B4 C5` is refused.
 - The melody begins and ends on the scale's home note, if the range has one. Each line ends on a note that fills its bar.
 - The clef is bass if the middle of the range is below middle C, and otherwise treble.
-- The page is A4, which holds about eight echoes and near misses in 3/4, and twelve in 4/4. A longer melody makes one longer page, and never a second sheet.
-- The sound is the motif, a rest and then the melody, at 90 beats a minute.
+- The page is A4, which holds about eight echoes and near misses in 3/4, and twelve in 4/4. With a rhythm, that depends on its lengths. A longer melody makes one longer page, and never a second sheet.
+- The sound is the motif, in its rhythm or else in quarter notes, a rest and then the melody, at 90 beats a minute.
 - The worksheet is written first, then the key, then the sound. If one fails, the earlier ones stay.
 - No two of them may go to the same file or pipe, and a printed worksheet counts. That's refused before anything is written, or if the file is new, as soon as one of them has been saved there. They may share a terminal or /dev/null.
