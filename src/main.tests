@@ -1,4 +1,5 @@
 // These tests run the real main on a simulated machine.
+import crc
 import server/scenarios { CommandResult, read_file, read_file_bytes, run_command, write_file }
 
 const tune = "C4 D4 E4 G4 D4"
@@ -29,6 +30,23 @@ test "the seed on either page makes both pages again" with scenarios {
     for svg in [first.0, first.1] {
       (seed, _) = svg.split_text(", seed ").get(1)?.cut('<') else panic("the page has no seed")
       expect saved_pages("{tune} --seed {seed}") == first
+    }
+  })
+}
+
+test "without a rhythm, a seed gives the pages and the sound that it always has" with scenarios {
+  (arguments, checksums) = each(
+    ("{tune} --seed 7", [1_411_315_416, 835_118_263, 2_353_707_056]),
+    ("E4 F#4 G4 B4 A4 F#4 --meter 3/4 --seed 4", [3_253_083_172, 2_688_745_800, 1_362_654_402]),
+    (
+      "C3 D3 E3 F3 G3 --meter 2/4 --near-misses 6 --seed 3",
+      [1_259_666_579, 2_790_011_193, 2_681_668_867],
+    ),
+  )
+  with_tool(() => {
+    _ = saved_pages("{arguments} --sound t.wav")
+    for at, name in ["p.svg", "k.svg", "t.wav"] {
+      expect Int(crc.crc32(0, read_file_bytes(name) else panic("not saved"))) == checksums[at]
     }
   })
 }
