@@ -168,8 +168,8 @@ pub fn compose(request: Request, seed: u64, drafts: Int = max_drafts) -> Puzzle 
   var rng = random.new(seed)
   for _ in 0..drafts {
     draft = draw_draft(request, edit rng) catch :too_cramped { continue }
-    bars = rhythm.draw(request.meter, draft.can_start_line, edit rng)
-    return Puzzle.checked(request, draft.notes, bars, draft.near_misses) catch rule {
+    phrases = rhythm.draw(request.meter, draft.can_start_line, edit rng)
+    return Puzzle.checked(request, draft.notes, phrases, draft.near_misses) catch rule {
       panic("the melody broke the rule on {rule.name}")
     }
   }

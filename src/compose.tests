@@ -73,7 +73,7 @@ fn expect_fair(made: Puzzle, request: Request) {
   for i, move in moves(notes) { expect is_mid_figure[i + 1] or move.abs() <= 2 }
 
   var line_start = 0
-  for line in made.bars.chunks(request.meter.bars_per_line) {
+  for line in made.phrases {
     expect not is_mid_figure[line_start]
     expect line.all(bar => bar.sum(length => length.eighths) == request.meter.beats * 2)
     line_start += line.sum(bar => bar.size)
@@ -163,7 +163,7 @@ test "a seed gives the melody that it always has" {
 
 fn checksum(echo_count: Int, near_miss_count: Int, meter: Meter) -> u32 {
   made = compose(Request { ..lesson, echo_count, near_miss_count, meter }, 2)
-  lengths = made.bars.map(bar => bar.map(length => length.eighths))
+  lengths = made.phrases.flat_map(phrase => phrase).map(bar => bar.map(length => length.eighths))
   marks = key.marks(made).map(mark => (mark.start, mark.labels, mark.wrong_note else -1))
   crc.crc32(0, "{made.notes} {lengths} {marks}")
 }

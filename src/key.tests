@@ -24,7 +24,7 @@ test "numbers the echoes in order, and gives identical disguises one bracket" {
   ]
   notes = parts.flat_map(part => part)
   miss = NearMiss { start: 14, echo: [11, 12, 13, 14, 15], wrong_note: 2 }
-  made = Puzzle.checked(request, notes, notes.map(_ => [:whole]), [miss])
+  made = Puzzle.checked(request, notes, [notes.map(_ => [:whole])], [miss])
   expect marks(made).map(mark => "{mark.start}: {mark.labels.join(" ")}") == [
     "0: 1. higher by 2 steps",
     "7: 2. upside down = backward",

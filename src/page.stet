@@ -96,7 +96,7 @@ fn draw_task(request: Request) -> Html {
 fn draw_melody(made: Puzzle) -> List<Line> {
   meter = made.request.meter
   var lines = List<Line>(), first = 0
-  for bars in made.bars.chunks(meter.bars_per_line) {
+  for bars in made.phrases {
     end = first + bars.sum(bar => bar.size)
     lines.push(
       staff_for(made.request).draw_bars(

@@ -19,7 +19,7 @@ test "the worksheet has every note and bar, and states the task" (seed: u64) {
   made = compose.compose(lesson, seed)
   svg = worksheet(made, seed)
   expect svg.count("class='note ") == lesson.motif.size + made.notes.size
-  expect svg.count("class='bar'") == made.bars.size
+  expect svg.count("class='bar'") == made.phrases.sum(phrase => phrase.size)
   expect svg.contains(">5 echoes<") and svg.contains("seed {seed}<")
 }
 

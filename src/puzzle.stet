@@ -2,7 +2,7 @@
 // echoes by reading the melody, and doesn't trust where they were planted.
 import ./motif { Disguise, Motif }
 import ./pitch { Pitch }
-import ./rhythm { Bar, Meter }
+import ./rhythm { Meter, Phrase }
 import ./scale { Scale }
 
 pub const max_count = 100
@@ -28,7 +28,7 @@ pub data NearMiss { start: Size, echo: List<Pitch>, wrong_note: Size }
 pub type Puzzle {
   pub readonly request: Request,
   pub readonly notes: List<Pitch>,
-  pub readonly bars: List<Bar>,  // The lengths of the notes, in the same order.
+  pub readonly phrases: List<Phrase>,  // The lengths of the notes, in the same order.
   pub readonly echo_starts: List<Int>,
   pub readonly near_misses: List<NearMiss>,
 }
@@ -42,8 +42,8 @@ pub type Puzzle {
       is_echo(window(@notes, start, @request), @request)
     }
   }
-  claim every bar in @bars { rhythm.is_full(bar, @request.meter) }
-  claim @bars.sum(bar => bar.size) == @notes.size
+  claim rhythm.are_full(@phrases, @request.meter)
+  claim rhythm.note_count_of(@phrases) == @notes.size
   claim every note in @notes { @request.low <= note <= @request.high }
   claim @near_misses.size == @request.near_miss_count
   claim every miss in @near_misses {
@@ -183,11 +183,11 @@ fn check_leaps(notes: [Pitch], starts: [Int], request: Request) {
 pub fn Puzzle.checked(
   take request: Request,
   take notes: List<Pitch>,
-  take bars: List<Bar>,
+  take phrases: List<Phrase>,
   take near_misses: List<NearMiss>,
 ) -> Puzzle {
-  proved require every bar in bars { rhythm.is_full(bar, request.meter) }
-  proved require bars.sum(bar => bar.size) == notes.size
+  proved require rhythm.are_full(phrases, request.meter)
+  proved require rhythm.note_count_of(phrases) == notes.size
   claim if succeeds { result.request == old request and result.notes == old notes }
 
   echo_starts = find_echoes(notes, request)
@@ -201,7 +201,7 @@ pub fn Puzzle.checked(
   starts = echo_starts + near_misses.map(miss => Int(miss.start))
   check_spacing(starts, request)
   check_leaps(notes, starts, request)
-  Puzzle { request, notes, bars, echo_starts, near_misses }
+  Puzzle { request, notes, phrases, echo_starts, near_misses }
 }
 
 // Returns as many notes as the motif has, from `start`.

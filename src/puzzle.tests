@@ -12,7 +12,7 @@ const lesson = Request {
 const higher: List<Pitch> = [11, 12, 13, 15, 12]
 
 fn check(request: Request, notes: [Pitch], near_misses: List<NearMiss> = []) -> List<Int> {
-  Puzzle.checked(request, notes, notes.map(_ => [:whole]), near_misses).echo_starts
+  Puzzle.checked(request, notes, [notes.map(_ => [:whole])], near_misses).echo_starts
 }
 
 test "finds echoes at both ends, and ones that share a note" {

@@ -19,6 +19,9 @@ pub table Length | eighths: Int {
 
 pub type Bar = List<Length>
 
+// The bars that are printed on one line.
+pub type Phrase = List<Bar>
+
 pub const eighths_per_beat = 2
 
 // Enough for a note in each bar of one line, in any meter.
@@ -45,6 +48,20 @@ pub spec fn is_full(bar: Bar, meter: Meter) -> Bool {
   bar.sum(length => length.eighths) == 2 * meter.beats
 }
 
+pub spec fn are_full(phrases: [Phrase], meter: Meter) -> Bool {
+  every phrase in phrases {
+    every bar in phrase { is_full(bar, meter) }
+  }
+}
+
+pub spec fn note_count_of(phrases: [Phrase]) -> Int {
+  phrases.sum(phrase => phrase.sum(bar => bar.size))
+}
+
+pub fn lengths_of(phrases: [Phrase]) -> List<Length> {
+  phrases.flat_map(phrase => phrase).flat_map(bar => bar)
+}
+
 fn draw_bar(meter: Meter, note_count: Int, edit rng: Rng) -> Bar {
   claim is_full(result, meter) and result.size == note_count
 
@@ -55,7 +72,7 @@ fn draw_bar(meter: Meter, note_count: Int, edit rng: Rng) -> Bar {
 }
 
 // Draws one line's bars. The last is one long note, where the singers can breathe.
-fn draw_line(meter: Meter, note_count: Int, edit rng: Rng) -> List<Bar> {
+fn draw_line(meter: Meter, note_count: Int, edit rng: Rng) -> Phrase {
   claim every bar in result { is_full(bar, meter) }
   claim result.sum(bar => bar.size) == note_count
 
@@ -86,18 +103,18 @@ fn line_end(meter: Meter, start: Int, can_start_line: [Bool]) -> Int {
   even_end + shift
 }
 
-// Returns the bars for a melody, given whether each of its notes may start a line.
-pub fn draw(meter: Meter, can_start_line: [Bool], edit rng: Rng) -> List<Bar> {
+// Returns the lines for a melody, given whether each of its notes may start a line.
+pub fn draw(meter: Meter, can_start_line: [Bool], edit rng: Rng) -> List<Phrase> {
   require can_start_line.size >= min_notes
-  claim every bar in result { is_full(bar, meter) }
-  claim result.sum(bar => bar.size) == can_start_line.size
+  claim are_full(result, meter)
+  claim note_count_of(result) == can_start_line.size
 
-  var bars = List<Bar>(), start = 0
+  var phrases = List<Phrase>(), start = 0
   while start != can_start_line.size {
     end = line_end(meter, start, can_start_line)
-    bars.append(draw_line(meter, end - start, edit rng))
+    phrases.push(draw_line(meter, end - start, edit rng))
     start = end
   }
 
-  bars
+  phrases
 }

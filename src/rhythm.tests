@@ -31,7 +31,7 @@ test "lines are whole, and start only where they may, even if that's just every 
   for note_count in min_notes..150 {
     can_start_line = List.filled_by(note_count, at => at == 0 or at % 6 == offset)
     var start = 0
-    for line in draw(meter, can_start_line, edit rng).chunks(meter.bars_per_line) {
+    for line in draw(meter, can_start_line, edit rng) {
       expect can_start_line[start] and line.size == meter.bars_per_line
       start += line.sum(bar => bar.size)
     }

@@ -2,6 +2,7 @@
 import math { tau }
 import ./pitch { Spelling }
 import ./puzzle { Puzzle }
+import ./rhythm
 
 // A note or a rest.
 data Tone { note: Spelling?, eighths: Int }
@@ -27,7 +28,7 @@ fn score(made: Puzzle) -> List<Tone> {
   scale = made.request.scale
   var tones = made.request.motif.map(note => Tone { note: scale.spell(note), eighths: 2 })
   tones.push(Tone { note: none, eighths: 6 })
-  for at, length in made.bars.flat_map(bar => bar) {
+  for at, length in rhythm.lengths_of(made.phrases) {
     tones.push(Tone { note: scale.spell(made.notes[at]), eighths: length.eighths })
   }
 
