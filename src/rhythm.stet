@@ -8,19 +8,25 @@ pub table Meter | beats: Int | bars_per_line: Int | notes_per_line: Int {
   four_four     | 4          | 4                  | 20
 }
 
-pub table Length | eighths: Int {
-  eighth         | 1
-  quarter        | 2
-  dotted_quarter | 3
-  half           | 4
-  dotted_half    | 6
-  whole          | 8
+pub table Length | eighths: Int | text: Str {
+  eighth         | 1            | "e"
+  quarter        | 2            | "q"
+  dotted_quarter | 3            | "q."
+  half           | 4            | "h"
+  dotted_half    | 6            | "h."
+  whole          | 8            | "w"
 }
 
 pub type Bar = List<Length>
 
 // The bars that are printed on one line.
 pub type Phrase = List<Bar>
+
+// The lengths of a run of notes, which begins `offset` eighths after a bar line.
+pub data Rhythm { lengths: List<Length>, offset: Int = 0 }
+
+// The first note that would cross a bar line, counted from 0.
+pub data Crossing { at: Int }
 
 pub const eighths_per_beat = 2
 
@@ -44,6 +50,40 @@ pub fn Meter.text(self) -> Text { "{@beats}/4" }
 
 pub fn parse_meter(text: Str) -> Meter? { Meter.all.first_where(meter => meter.text() == text) }
 
+pub fn parse_length(text: Str) -> Length? { Length.all.first_where(length => length.text == text) }
+
+pub fn Meter.bar_eighths(self) -> Int { @beats * eighths_per_beat }
+
+// How many eighths after a bar line the last note ends.
+pub fn Rhythm.end_offset(self, meter: Meter) -> Int {
+  (@offset + @lengths.sum(length => length.eighths)) % meter.bar_eighths()
+}
+
+// From last to first, and ending as far before a bar line as this begins after one.
+pub fn Rhythm.mirrored(self, meter: Meter) -> Rhythm {
+  Rhythm {
+    lengths: @lengths.reversed(),
+    offset: (-@end_offset(meter)).floor_mod(meter.bar_eighths()),
+  }
+}
+
+// Cuts the notes at the bar lines. The first and last bars may be incomplete.
+pub fn Rhythm.bars(self, meter: Meter) -> List<Bar> {
+  var bars = List<Bar>(), bar = List<Length>(), time = @offset
+  for at, length in @lengths {
+    bar.push(length)
+    time += length.eighths
+    if time > meter.bar_eighths() { fail Crossing { at } }
+    if time == meter.bar_eighths() {
+      bars.push(replace(edit bar, []))
+      time = 0
+    }
+  }
+
+  if not bar.is_empty() { bars.push(bar) }
+  bars
+}
+
 pub spec fn is_full(bar: Bar, meter: Meter) -> Bool {
   bar.sum(length => length.eighths) == 2 * meter.beats
 }
@@ -65,7 +105,7 @@ pub fn lengths_of(phrases: [Phrase]) -> List<Length> {
 fn draw_bar(meter: Meter, note_count: Int, edit rng: Rng) -> Bar {
   claim is_full(result, meter) and result.size == note_count
 
-  eighths = meter.beats * eighths_per_beat
+  eighths = meter.bar_eighths()
   fitting =
     patterns.filter(bar => bar.size == note_count and bar.sum(length => length.eighths) == eighths)
   fitting[rng.below(fitting.size)]
@@ -76,7 +116,7 @@ fn draw_line(meter: Meter, note_count: Int, edit rng: Rng) -> Phrase {
   claim every bar in result { is_full(bar, meter) }
   claim result.sum(bar => bar.size) == note_count
 
-  most_in_bar = meter.beats * eighths_per_beat
+  most_in_bar = meter.bar_eighths()
   var bars = List<Bar>(), left = note_count - 1
   for later_bars in reverse 1..meter.bars_per_line - 1 {
     // Stay near an even share, and leave as many notes as the later bars can hold.
