@@ -2,7 +2,7 @@
 import markup
 import ./glyphs
 import ./pitch { Pitch }
-import ./rhythm { Bar, Length, Meter }
+import ./rhythm { Bar, Length, Meter, Rhythm }
 import ./scale { Scale }
 
 // `signature_drop` is how many steps lower its sharps and flats stand than the treble clef's.
@@ -23,6 +23,7 @@ const stem_offset = 6
 const max_beam_slope = 7
 const accidental_width = 10
 const bar_padding = 16
+const meter_width = 20
 
 // Where each sharp or flat of a signature stands, in steps above the treble clef's middle line.
 const sharp_steps = [4, 1, 5, 2, -1, 3, 0]
@@ -149,11 +150,12 @@ fn Line.add_pair(edit self, heads: [(Int, Int); 2]) {
   )
 }
 
+// Only two eighths that fill a beat are beamed. The bar has to begin on a beat.
 fn Line.add_bar(edit self, bar: Bar, heads: [(Int, Int)]) {
   var at = 0
   while at < bar.size {
     is_on_beat = bar[..at].sum(length => length.eighths) % rhythm.eighths_per_beat == 0
-    if bar[at] == :eighth and is_on_beat {
+    if is_on_beat and bar[at..] is [:eighth, :eighth, ..] {
       @add_pair([heads[at], heads[at + 1]])
       at += 2
     } else {
@@ -163,12 +165,48 @@ fn Line.add_bar(edit self, bar: Bar, heads: [(Int, Int)]) {
   }
 }
 
+fn Line.add_bar_line(edit self, x: Int) {
+  @marks.push(
+    "<line class='bar' x1='{x}' x2='{x}' y1='-20' y2='20' stroke='#000' stroke-width='1.2'/>"
+  )
+}
+
+fn Line.add_meter(edit self, left: Int, meter: Meter) {
+  @marks.push(
+    "<g font-family='Times New Roman, Liberation Serif, serif' font-size='29' font-weight='bold' text-anchor='middle'><text x='{left + 9}'>{meter.beats}</text><text x='{left + 9}' y='20'>4</text></g>"
+  )
+}
+
 // Draws note heads with no stems or bars, for notes that have no rhythm.
 pub fn Staff.draw_pitches(self, notes: [Pitch], width: Int) -> Line {
   var line = @blank_line(width)
   spacing = (width - @opening_width()) / notes.size
   for at, note in notes {
     line.add_head(@opening_width() + spacing / 2 + at * spacing, @y(note), :quarter)
+  }
+
+  line
+}
+
+// Draws a few notes in their rhythm. They're evenly spaced, so that each has room for its name.
+pub fn Staff.draw_rhythm(self, notes: [Pitch], timing: Rhythm, meter: Meter, width: Int) -> Line {
+  require notes.size == timing.lengths.size
+
+  var line = @blank_line(width)
+  line.add_meter(@opening_width(), meter)
+  left = @opening_width() + meter_width
+  spacing = (width - left) / notes.size
+
+  // A head stands left of the middle of its space, since a dot or a flag may follow it.
+  heads = List.filled_by(notes.size, at => (left + at * spacing + spacing * 2 / 5, @y(notes[at])))
+  bars = timing.bars(meter) catch _ { panic("no note of a request's rhythm crosses a bar line") }
+  for bar in bars {
+    line.add_bar(bar, heads[line.xs.size..])
+    if line.xs.size < notes.size {
+      line.add_bar_line(left + line.xs.size * spacing)
+    } else if timing.end_offset(meter) == 0 {
+      line.add_bar_line(width)
+    }
   }
 
   line
@@ -187,10 +225,8 @@ pub fn Staff.draw_bars(
 
   var line = @blank_line(width), left = @opening_width()
   if meter is some(shown) {
-    line.marks.push(
-      "<g font-family='Times New Roman, Liberation Serif, serif' font-size='29' font-weight='bold' text-anchor='middle'><text x='{left + 9}'>{shown.beats}</text><text x='{left + 9}' y='20'>4</text></g>"
-    )
-    left += 20
+    line.add_meter(left, shown)
+    left += meter_width
   }
 
   total_room = bars.sum(bar => bar_padding + bar.sum(length => room(length)))
@@ -204,10 +240,7 @@ pub fn Staff.draw_bars(
     }
 
     line.add_bar(bar, heads)
-    x = left + used * (width - left) / total_room
-    line.marks.push(
-      "<line class='bar' x1='{x}' x2='{x}' y1='-20' y2='20' stroke='#000' stroke-width='1.2'/>"
-    )
+    line.add_bar_line(left + used * (width - left) / total_room)
   }
 
   if is_last {

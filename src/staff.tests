@@ -34,3 +34,33 @@ test "a line's extent covers a beam over a wide leap" {
   line = treble.draw_bars([14, 48], [[:eighth, :eighth]], 400, none, false)
   expect line.top == treble.y(48) - stem_length and line.bottom == treble.y(14) + step_height
 }
+
+test "an eighth that doesn't fill a beat with the next one has a flag" {
+  cases: List<(Bar, Int, Int)> = [
+    ([:eighth, :quarter, :eighth], 0, 2),
+    ([:eighth, :dotted_quarter], 0, 1),
+    ([:dotted_quarter, :eighth, :eighth, :dotted_quarter], 0, 2),  // A beat begins between them.
+    ([:eighth, :eighth, :eighth, :quarter, :eighth], 1, 2),
+  ]
+  (bar, beams, flags) = each(cases)
+  line = treble.draw_bars(bar.map(_ => Pitch(30)), [bar], 400, none, false)
+  expect line.count("beam") == beams and line.count(glyphs.up_flag.text()) == flags
+}
+
+test "a motif has its meter, and a bar line wherever a bar ends" {
+  // From beat 1, 2 or 3, these are `q q q | e e e`, `q q | q e e e` and `q | q q e e | e`.
+  lengths: List<Length> = [:quarter, :quarter, :quarter, :eighth, :eighth, :eighth]
+  (offset, bar_lines) = each((0, 1), (2, 1), (4, 2))
+  line =
+    treble.draw_rhythm(lengths.map(_ => Pitch(30)), Rhythm { lengths, offset }, :three_four, 330)
+  expect line.count(">3</text>") == 1 and line.count("class='bar'") == bar_lines
+  expect line.count("beam") == 1 and line.count(glyphs.up_flag.text()) == 1
+}
+
+test "a motif's notes have room for their names, under the widest signature" {
+  staff = Staff { ..treble, scale: Scale { signature: 7 } }
+  timing = Rhythm { lengths: [:eighth, :eighth, :whole, :whole, :whole, :whole], offset: 6 }
+  line = staff.draw_rhythm([30, 31, 32, 33, 34, 35], timing, :four_four, 330)
+  expect line.count("class='bar'") == 5
+  for at in 1..6 { expect line.xs[at] - line.xs[at - 1] >= 32 }
+}
