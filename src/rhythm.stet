@@ -42,7 +42,7 @@ const patterns: List<Bar> = """
   """.words()
   .map(word => word.bytes.map(digit => length_of(digit - '0')))
 
-fn length_of(eighths: Int) -> Length {
+pub fn length_of(eighths: Int) -> Length {
   Length.all.first_where(length => length.eighths == eighths) else panic("no note is that long")
 }
 
@@ -100,6 +100,27 @@ pub spec fn note_count_of(phrases: [Phrase]) -> Int {
 
 pub fn lengths_of(phrases: [Phrase]) -> List<Length> {
   phrases.flat_map(phrase => phrase).flat_map(bar => bar)
+}
+
+// Returns each way that the easy bars fill the time between two offsets in a bar. Half a beat at
+// either end gets an eighth.
+pub fn easy_fillings(meter: Meter, from: Int, to: Int) -> List<List<Length>> {
+  (lead, trail) = (from % eighths_per_beat, to % eighths_per_beat)
+  var fillings = List<List<Length>>()
+  for bar in patterns {
+    var inside = List.filled(lead, Length.eighth), time = 0
+    for length in bar {
+      if from + lead <= time and time + length.eighths <= to - trail { inside.push(length) }
+      time += length.eighths
+    }
+
+    inside.grow_by(trail, :eighth)
+    if time == meter.bar_eighths() and inside.sum(length => length.eighths) == to - from {
+      fillings.push_unique(inside)
+    }
+  }
+
+  fillings
 }
 
 fn draw_bar(meter: Meter, note_count: Int, edit rng: Rng) -> Bar {

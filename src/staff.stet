@@ -38,6 +38,11 @@ table room(length: Length) -> Int {
   :whole                => 48
 }
 
+// A line of these bars is stretched or squeezed from this width.
+pub fn natural_width(bars: [Bar]) -> Int {
+  bars.sum(bar => bar_padding + bar.sum(length => room(length)))
+}
+
 pub fn clef_for(low: Pitch, high: Pitch) -> Clef {
   if low + high >= 2 * middle_c { :treble } else { :bass }
 }
@@ -229,7 +234,7 @@ pub fn Staff.draw_bars(
     left += meter_width
   }
 
-  total_room = bars.sum(bar => bar_padding + bar.sum(length => room(length)))
+  total_room = natural_width(bars)
   var used = 0
   for bar in bars {
     used += bar_padding
