@@ -2,7 +2,7 @@
 // echoes by reading the melody, and doesn't trust where they were planted.
 import ./motif { Disguise, Motif }
 import ./pitch { Pitch }
-import ./rhythm { Meter, Phrase }
+import ./rhythm { Length, Meter, Phrase, Rhythm }
 import ./scale { Scale }
 
 pub const max_count = 100
@@ -20,6 +20,7 @@ pub data Request {
   high: Pitch,
   scale: Scale,
   meter: Meter,
+  rhythm: Rhythm? = none,  // The motif's, if it has one.
 }
 
 // The notes from `start` would be `echo`, but for the one at `wrong_note` within it.
@@ -57,8 +58,15 @@ pub type Puzzle {
       is_mid_run(at, hidden_starts(@echo_starts, @near_misses), @request)
     }
   }
+  // Every echo has the motif's rhythm and place in the bar, and so has a near miss of one.
+  claim every start in @echo_starts {
+    keeps_rhythm(rhythm.lengths_of(@phrases), start, window(@notes, start, @request), @request)
+  }
+  claim every miss in @near_misses {
+    keeps_rhythm(rhythm.lengths_of(@phrases), miss.start, miss.echo, @request)
+  }
 
-pub type BrokenRule = echo_count | look_alike | range | near_miss | spacing | leap
+pub type BrokenRule = echo_count | look_alike | range | near_miss | spacing | leap | rhythm
 
 pub const min_gap = 2      // Notes between one hidden run and the next.
 pub const widest_move = 2  // In a gap, which is a third.
@@ -103,6 +111,28 @@ spec fn is_mid_run(at: Int, starts: [Int], request: Request) -> Bool {
   any start in starts { start < at < start + request.motif.size }
 }
 
+// Whether the key calls this echo backward, whatever else it calls it.
+pub spec fn is_backward(echo: [Pitch], request: Request) -> Bool {
+  request.learned.has(:backward) and motif.wears(echo, :backward, request.motif)
+}
+
+// Whether the melody's lengths from `start` are right for this echo. A backward one has the motif's
+// from last to first, and ends as far before a bar line as the motif begins after one.
+spec fn keeps_rhythm(lengths: [Length], start: Int, echo: [Pitch], request: Request) -> Bool {
+  tune = request.rhythm else return true
+  end = start + tune.lengths.size
+  bar = 2 * request.meter.beats
+  0 <= start
+    and end <= lengths.size
+    and if is_backward(echo, request) {
+      lengths[start..end] == tune.lengths.reversed()
+        and (lengths[..end].sum(length => length.eighths) + tune.offset) % bar == 0
+    } else {
+      lengths[start..end] == tune.lengths
+        and lengths[..start].sum(length => length.eighths) % bar == tune.offset
+    }
+}
+
 pub fn Request.range_text(self) -> Text {
   "{@scale.spell(@low).text()}-{@scale.spell(@high).text()}"
 }
@@ -113,6 +143,13 @@ pub fn Request.disguises_of(self, notes: [Pitch]) -> List<Disguise> {
   claim result.is_empty() != is_echo(notes, self)
 
   @learned.filter(disguise => motif.is_disguised(notes, disguise, @motif))
+}
+
+// Whether this echo, or a near miss of it, takes the mirror image of the motif's rhythm.
+pub fn Request.mirrors(self, echo: [Pitch]) -> Bool {
+  claim result == (@rhythm is not none and is_backward(echo, self))
+
+  @rhythm is not none and @disguises_of(echo).has(:backward)
 }
 
 fn find_echoes(notes: [Pitch], request: Request) -> List<Int> {
@@ -180,6 +217,24 @@ fn check_leaps(notes: [Pitch], starts: [Int], request: Request) {
   }
 }
 
+fn check_rhythm(lengths: [Length], start: Int, echo: [Pitch], request: Request) {
+  claim succeeds == keeps_rhythm(lengths, start, echo, request)
+
+  tune = request.rhythm else return
+  if start < 0 or start > lengths.size - tune.lengths.size { fail BrokenRule.rhythm }
+  end = start + tune.lengths.size
+  bar = request.meter.bar_eighths()
+  is_kept = if request.mirrors(echo) {
+    lengths[start..end] == tune.lengths.reversed()
+      and (lengths[..end].sum(length => length.eighths) + tune.offset) % bar == 0
+  } else {
+    lengths[start..end] == tune.lengths
+      and lengths[..start].sum(length => length.eighths) % bar == tune.offset
+  }
+
+  if not is_kept { fail BrokenRule.rhythm }
+}
+
 pub fn Puzzle.checked(
   take request: Request,
   take notes: List<Pitch>,
@@ -201,6 +256,13 @@ pub fn Puzzle.checked(
   starts = echo_starts + near_misses.map(miss => Int(miss.start))
   check_spacing(starts, request)
   check_leaps(notes, starts, request)
+
+  lengths = rhythm.lengths_of(phrases)
+  for start in echo_starts {
+    check_rhythm(lengths, start, notes[start..start + request.motif.size], request)
+  }
+
+  for miss in near_misses { check_rhythm(lengths, miss.start, miss.echo, request) }
   Puzzle { request, notes, phrases, echo_starts, near_misses }
 }
 

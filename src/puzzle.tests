@@ -95,3 +95,44 @@ test "a leap is refused before, between and after the hidden runs, but not insid
   broken[at] = note
   expect check(request, broken, [miss]) fails :leap
 }
+
+// The motif is `q | h q q | h`, from beat 4. Backward, that's `h | q q h | q` from beat 3.
+const with_upbeat = Request {
+  ..lesson,
+  rhythm: Rhythm { lengths: [:quarter, :half, :quarter, :quarter, :half], offset: 6 },
+}
+
+fn check_bars(request: Request, notes: [Pitch], bars: Str, near_misses: List<NearMiss> = []) {
+  phrase = bars.split('|').map(bar => bar.words().filter_map(word => rhythm.parse_length(word)))
+  _ = Puzzle.checked(request, notes, [phrase], near_misses)
+}
+
+test "an echo has to have the motif's lengths, and its place in the bar" {
+  notes: List<Pitch> = [10] + higher + [11]
+  check_bars(with_upbeat, notes, "h. q | h q q | h h")
+  expect check_bars(with_upbeat, notes, "h. q | q h q | h h") fails :rhythm
+  expect check_bars(with_upbeat, notes, "h. q | h q q | q h.") fails :rhythm
+  expect check_bars(with_upbeat, notes, "q q h | q q h | w") fails :rhythm
+  expect check_bars(with_upbeat, notes, "h h | q q h | q h.") fails :rhythm
+}
+
+test "an echo has to have the mirror image just if the key calls it backward" {
+  (forward, mirrored) = ("h. q | h q q | h h", "h h | q q h | q h.")
+  notes: List<Pitch> = [14, 14, 13, 12, 11, 10, 10]
+  both = Request { ..with_upbeat, motif: [10, 11, 12, 13, 14], learned: Disguise.all }
+  check_bars(both, notes, mirrored)
+  expect check_bars(both, notes, forward) fails :rhythm
+  expect check_bars(both, notes, "w | h q q | h q q") fails :rhythm
+
+  upside_down = Request { ..both, learned: [:upside_down] }
+  check_bars(upside_down, notes, forward)
+  expect check_bars(upside_down, notes, mirrored) fails :rhythm
+}
+
+test "a near miss has to have the rhythm of the echo that it spoils" {
+  request = Request { ..with_upbeat, near_miss_count: 1 }
+  notes: List<Pitch> = [10] + higher + [10, 10, 11, 14, 13, 11, 10, 10]
+  miss = NearMiss { start: 8, echo: [11, 14, 12, 11, 10], wrong_note: 2 }
+  check_bars(request, notes, "h. q | h q q | h h | h h | q q h | q h.", [miss])
+  expect check_bars(request, notes, "h. q | h q q | h h | h. q | h q q | h h", [miss]) fails :rhythm
+}
