@@ -2,9 +2,10 @@
 import random { Rng }
 import ./gap
 import ./motif { Disguise }
+import ./phrasing { Run }
 import ./pitch { Pitch }
 import ./puzzle { NearMiss, Puzzle, Request }
-import ./rhythm
+import ./rhythm { Rhythm }
 
 pub type Refusal = motif_out_of_range | no_room(Disguise) | too_cramped
 
@@ -21,6 +22,7 @@ type Draft {
   last_run: Size = 1,
   last_gap: Size = 1,
   near_misses: List<NearMiss> = [],
+  runs: List<Run> = [],  // The figures that have a rhythm.
   gaps_linger: Bool = false,
 }
   claim @can_start_line.size == @notes.size
@@ -85,9 +87,22 @@ fn home_near(note: Pitch, request: Request) -> Pitch {
   homes.min_by(home => (home - note).abs()) else note
 }
 
+// Returns the rhythm that a figure has to have, if there is one.
+fn Figure.timing(self, request: Request) -> Rhythm? {
+  tune = try request.rhythm
+  if @echo.is_empty() { return none }
+  if request.mirrors(@echo) { tune.mirrored(request.meter) } else { tune }
+}
+
+// Draws how many notes the next gap has at least. Some rhythms need more than others to fill the
+// bars around them.
+fn Draft.draw_gap_size(self, timing: Rhythm?, request: Request, edit rng: Rng) -> Int {
+  fewest = max(puzzle.min_gap, phrasing.min_gap(@runs.last()?.timing, timing, request.meter))
+  rng.between(fewest, max(fewest + 2, 5))
+}
+
 // Adds a gap and then the run, and returns false if this try at the gap failed.
-fn Draft.lead_to(edit self, run: [Pitch], request: Request, edit rng: Rng) -> Bool {
-  min_size = rng.between(puzzle.min_gap, 5)
+fn Draft.lead_to(edit self, run: [Pitch], min_size: Int, request: Request, edit rng: Rng) -> Bool {
   steps = gap.fill(@notes.last_items(@last_run), run, min_size, request, edit rng, @gaps_linger)
     else return false
   @last_gap = @notes.size
@@ -104,13 +119,13 @@ fn Draft.lead_to(edit self, run: [Pitch], request: Request, edit rng: Rng) -> Bo
 // Makes one try at adding the plant, and returns whether that worked.
 fn Draft.try_plant(edit self, plant: Plant, request: Request, edit rng: Rng) -> Bool {
   figure = draw_figure(plant, @notes[@notes.size - 1], request, edit rng) else return false
-  if not @lead_to(figure.notes, request, edit rng) { return false }
+  timing = figure.timing(request)
+  gap_size = @draw_gap_size(timing, request, edit rng)
+  if not @lead_to(figure.notes, gap_size, request, edit rng) { return false }
+  start = @notes.size - figure.notes.size
+  if timing is some(fixed) { @runs.push(Run { start, timing: fixed }) }
   if figure.wrong_note is some(wrong_note) {
-    @near_misses.push(NearMiss {
-      start: @notes.size - figure.notes.size,
-      echo: figure.echo,
-      wrong_note,
-    })
+    @near_misses.push(NearMiss { start, echo: figure.echo, wrong_note })
   }
 
   true
@@ -119,6 +134,7 @@ fn Draft.try_plant(edit self, plant: Plant, request: Request, edit rng: Rng) -> 
 // Removes the latest figure and the gap before it. It can't go back a second time in a row.
 fn Draft.take_back(edit self, request: Request) {
   if @near_misses.last() is some(miss) and miss.start >= @last_gap { _ = @near_misses.pop() }
+  if @runs.last() is some(run) and run.start >= @last_gap { _ = @runs.pop() }
   @notes.truncate(@last_gap)
   @can_start_line.truncate(@last_gap)
   @last_run = min(@notes.size, request.motif.size)
@@ -168,7 +184,12 @@ pub fn compose(request: Request, seed: u64, drafts: Int = max_drafts) -> Puzzle 
   var rng = random.new(seed)
   for _ in 0..drafts {
     draft = draw_draft(request, edit rng) catch :too_cramped { continue }
-    phrases = rhythm.draw(request.meter, draft.can_start_line, edit rng)
+    phrases = if request.rhythm is none {
+      rhythm.draw(request.meter, draft.can_start_line, edit rng)
+    } else {
+      phrasing.draw(request.meter, draft.notes.size, draft.runs, edit rng)
+    }
+
     return Puzzle.checked(request, draft.notes, phrases, draft.near_misses) catch rule {
       panic("the melody broke the rule on {rule.name}")
     }

@@ -1,7 +1,7 @@
 import crc
 import ./key
 import ./motif { Motif }
-import ./rhythm { Meter }
+import ./rhythm { Length, Meter }
 import ./scale { Scale }
 
 const lesson = Request {
@@ -76,10 +76,40 @@ fn expect_fair(made: Puzzle, request: Request) {
   for line in made.phrases {
     expect not is_mid_figure[line_start]
     expect line.all(bar => bar.sum(length => length.eighths) == request.meter.beats * 2)
+    expect line.last()?.size == 1
     line_start += line.sum(bar => bar.size)
   }
 
   expect line_start == notes.size
+  for start in made.echo_starts { expect_in_rhythm(made, start, notes[start..start + size]) }
+  for miss in made.near_misses { expect_in_rhythm(made, miss.start, miss.echo) }
+}
+
+// A backward copy is right if it has the motif's rhythm when the whole melody is read from its end.
+fn expect_in_rhythm(made: Puzzle, start: Int, echo: [Pitch]) {
+  tune = made.request.rhythm else return
+  var lengths = rhythm.lengths_of(made.phrases), first = start
+  if pupil_names(echo, made.request).has(:backward) {
+    lengths.reverse()
+    first = lengths.size - start - echo.size
+  }
+
+  expect lengths[first..first + echo.size] == tune.lengths
+  expect lengths[..first].sum(length => length.eighths) % (2 * made.request.meter.beats)
+    == tune.offset
+}
+
+// Draws any rhythm that has no note across a bar line.
+fn with_some_rhythm(request: Request, seed: u64) -> Request {
+  var rng = random.new(seed)
+  bar = 2 * request.meter.beats
+  var tune = Rhythm { lengths: [], offset: 2 * rng.below(request.meter.beats) }
+  for _ in request.motif {
+    fitting = Length.all.filter(length => tune.end_offset(request.meter) + length.eighths <= bar)
+    tune.lengths.push(fitting[rng.below(fitting.size)])
+  }
+
+  Request { ..request, rhythm: tune }
 }
 
 type Few = Int where 0 <= it <= 8
@@ -111,6 +141,7 @@ test "any motif with room above it makes a fair puzzle" (
     expect compose(request, seed) fails :no_room(:higher)
   } else {
     expect_fair(compose(request, seed), request)
+    expect_fair(compose(with_some_rhythm(request, seed), seed), request)
   }
 }
 
@@ -121,11 +152,13 @@ test "every motif of three pitches makes a fair puzzle in a range of four" {
     tune: Motif = List.filled_by(size, i => Pitch(28 + code / Int(3).pow(i) % 3))
     request = Request { ..lesson, motif: tune, low: 28, high: 31, meter: Meter.all[code % 3] }
     expect_fair(compose(request, u64(code)), request)
+    expect_fair(compose(with_some_rhythm(request, u64(code)), u64(code)), request)
   }
 }
 
 test "a melody begins and ends on the scale's home note" (seed: u64) {
-  notes = compose(Request { ..lesson, scale: Scale { signature: 1 } }, seed).notes
+  request = Request { ..lesson, scale: Scale { signature: 1 } }
+  notes = compose(each(request, with_some_rhythm(request, seed)), seed).notes
   expect notes.first() == 32 and notes.last() == 32
 }
 
@@ -212,6 +245,7 @@ test "in two or three notes, a disguise is refused just when none of its echoes 
       expect compose(request, u64(code)) fails :no_room(_)
     } else if echoes.any(echo => can_recur(echo, request)) {
       expect_fair(compose(request, u64(code)), request)
+      expect_fair(compose(with_some_rhythm(request, u64(code)), u64(code)), request)
     } else {
       expect compose(request, u64(code), drafts: 3) fails :too_cramped  // Few, to save time.
     }
