@@ -69,7 +69,13 @@ pub fn marks(made: Puzzle) -> List<Mark> {
   var all = List<Mark>()
   for index, start in made.echo_starts { all.push(echo_mark(made, start, index + 1)) }
   for miss in made.near_misses {
-    disguise = made.request.disguises_of(miss.echo)[0]
+    // The label has to explain a mirrored rhythm, even if another disguise fits the echo too.
+    disguise = if made.request.mirrors(miss.echo) {
+      Disguise.backward
+    } else {
+      made.request.disguises_of(miss.echo)[0]
+    }
+
     all.push(Mark {
       start: miss.start,
       labels: ["near miss ({disguise.label})"],

@@ -1,4 +1,6 @@
+import ./compose
 import ./puzzle { Request }
+import ./rhythm { Rhythm }
 import ./scale { Scale }
 
 test "numbers the echoes in order, and gives identical disguises one bracket" {
@@ -33,4 +35,26 @@ test "numbers the echoes in order, and gives identical disguises one bracket" {
   ]
   expect marks(made).map(mark => mark.ink)
     == [color(:higher), color(:upside_down), near_miss_ink, color(:upside_down)]
+}
+
+test "a near miss is labeled backward just if it has the mirrored rhythm" (seed: u64) {
+  // Backward, this motif is also upside down, and the range has room for no other such copy.
+  request = Request {
+    motif: [10, 11, 12, 13, 14],
+    learned: Disguise.all.filter(disguise => disguise != :higher),
+    echo_count: 2,
+    near_miss_count: 4,
+    low: 10,
+    high: 14,
+    scale: Scale { signature: 0 },
+    meter: :four_four,
+    rhythm: Rhythm { lengths: [:eighth, :eighth, :eighth, :eighth, :half] },
+  }
+
+  (asked, label) = each(
+    (request, "near miss (backward)"),
+    (Request { ..request, learned: [:upside_down] }, "near miss (upside down)"),
+    (Request { ..request, rhythm: none }, "near miss (upside down)"),
+  )
+  expect marks(compose.compose(asked, seed)).count(mark => mark.labels == [label]) == 4
 }

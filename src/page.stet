@@ -11,6 +11,7 @@ const page_width = 900
 const min_page_height = 1273
 const margin = 55
 const line_width = page_width - 2 * margin
+const motif_width = 330
 const header_top = 150
 const footer_height = 70
 const min_between_lines = 44  // Enough for a bracket with two rows of labels.
@@ -61,7 +62,12 @@ fn draw_legend_row(disguise: Disguise) -> Html {
 
 // Draws the motif beside the disguises to look for, and returns that with its height.
 fn draw_motif(request: Request) -> (Html, Int) {
-  line = staff_for(request).draw_pitches(request.motif, 330)
+  line = if request.rhythm is some(timing) {
+    staff_for(request).draw_rhythm(request.motif, timing, request.meter, motif_width)
+  } else {
+    staff_for(request).draw_pitches(request.motif, motif_width)
+  }
+
   var legend = List<Html>()
   for row, disguise in request.learned {
     legend.push(glyphs.at(375, 32 + row * legend_row_height, draw_legend_row(disguise)))
@@ -85,11 +91,17 @@ fn draw_motif(request: Request) -> (Html, Int) {
 }
 
 fn draw_task(request: Request) -> Html {
+  advice = if request.rhythm is none {
+    "Count steps on the staff, and ignore the rhythm and the bar lines."
+  } else {
+    "The rhythm is a clue, but count steps on the staff to be sure."
+  }
+
   // Even if none is planted, some may come by chance.
   warning = "Beware of near misses, which have one wrong note."
   """
     <text font-size="18">This melody hides exactly <tspan font-weight="bold">{request.echo_count.with_noun("echo", "echoes")}</tspan> of the motif. Bracket each echo and name its disguise.</text>
-    <text y="23" font-size="14">Count steps on the staff, and ignore the rhythm and the bar lines. {warning}</text>
+    <text y="23" font-size="14">{advice} {warning}</text>
     """
 }
 

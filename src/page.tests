@@ -1,7 +1,7 @@
 import ./compose
 import ./motif { Motif }
 import ./pitch { Pitch }
-import ./rhythm { Meter }
+import ./rhythm { Meter, Rhythm }
 import ./scale { Scale }
 
 const lesson = Request {
@@ -80,4 +80,22 @@ test "a row of the legend has its disguise's name, words and sketch" {
   row = draw_legend_row(disguise).text()
   expect row.contains(">{name}<") and row.contains(words)
   expect row.contains(draw_sketch(sketch(disguise), key.color(disguise)).text())
+}
+
+const london_bridge = Request {
+  ..lesson,
+  motif: [32, 33, 32, 31, 30, 31],
+  learned: Disguise.all,
+  low: 28,
+  rhythm: Rhythm { lengths: [:dotted_quarter, :eighth, :quarter, :quarter, :quarter, :quarter] },
+}
+
+test "with a rhythm, both pages draw the motif in it, and say that it's a clue" {
+  made = compose.compose(london_bridge, 1)
+  svg = each(worksheet(made, 1), answer_key(made, 1))
+  expect svg.contains(">The rhythm is a clue, but count steps on the staff to be sure. Beware of")
+  expect not svg.contains("ignore the rhythm")
+  (heading, _) = svg.cut_text("class='line'")
+  expect heading.count("class='note dotted_quarter'") == 1 and heading.count("class='bar'") == 1
+  expect heading.count(">4</text>") == 2 and heading.count(">G4</text>") == 2
 }

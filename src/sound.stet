@@ -26,7 +26,12 @@ fn frequency(note: Spelling) -> F64 {
 
 fn score(made: Puzzle) -> List<Tone> {
   scale = made.request.scale
-  var tones = made.request.motif.map(note => Tone { note: scale.spell(note), eighths: 2 })
+  var tones = List<Tone>()
+  for at, note in made.request.motif {
+    eighths = if made.request.rhythm is some(timing) { timing.lengths[at].eighths } else { 2 }
+    tones.push(Tone { note: scale.spell(note), eighths })
+  }
+
   tones.push(Tone { note: none, eighths: 6 })
   for at, length in rhythm.lengths_of(made.phrases) {
     tones.push(Tone { note: scale.spell(made.notes[at]), eighths: length.eighths })
@@ -61,7 +66,7 @@ fn Tone.samples(self) -> List<u8> {
   bytes
 }
 
-// The format's 32-bit sizes hold 146,087 eighths. The counts' limits keep a melody under 13,000
+// The format's 32-bit sizes hold 146,087 eighths. The counts' limits keep a melody under 14,000
 // notes, which would fit even if each were a whole note.
 fn header(eighths: Int) -> List<u8> {
   data_size = eighths * samples_per_eighth * bytes_per_sample

@@ -1,3 +1,8 @@
+import ./compose
+import ./puzzle { Request }
+import ./rhythm { Rhythm }
+import ./scale { Scale }
+
 fn hertz(name: Str) -> Text {
   frequency(pitch.parse(name) else panic("not a note")).to_fixed(2)
 }
@@ -21,4 +26,22 @@ test "the header gives the sizes, up to the most that the format can hold" {
   expect bytes.size == header_size
   expect bytes.le32(4) == 88_236 and bytes.le32(40) == 88_200
   expect header(146_087).le32(40) == 4_294_957_800
+}
+
+test "the opening motif has its rhythm, and then the usual rest" {
+  request = Request {
+    motif: [28, 29, 30, 32, 29],
+    learned: [:backward],
+    echo_count: 1,
+    near_miss_count: 0,
+    low: 26,
+    high: 35,
+    scale: Scale { signature: 0 },
+    meter: :four_four,
+    rhythm: Rhythm { lengths: [:quarter, :dotted_quarter, :eighth, :half, :whole], offset: 6 },
+  }
+
+  opening = score(compose.compose(request, 1)).first_items(6)
+  expect opening.map(tone => "{tone.note?.text() else "rest"} {tone.eighths}")
+    == ["C4 2", "D4 3", "E4 1", "G4 4", "D4 8", "rest 6"]
 }
