@@ -87,6 +87,33 @@ test "warns of near misses even if none is planted, since some come by chance" w
   })
 }
 
+const london_bridge = "G4 A4 G4 F4 E4 F4 --rhythm q.,e,q,q,q,q"
+const birthday = "G4 G4 A4 G4 C5 B4 --rhythm e,e,q,q,q,h --meter 3/4 --first-beat 3"
+
+test "with the rhythm of a usual tune, nine seeds in ten fit A4" with scenarios {
+  arguments = each(london_bridge, birthday)
+  with_tool(() => {
+    pages = List.filled_by(50, seed => run_command("{arguments} --seed {seed}").stdout)
+    expect pages.count(svg => svg.contains("height=\"297mm\"")) >= 45
+  })
+}
+
+test "takes any rhythm that stays within its bars, with commas or spaces" with scenarios {
+  with_tool(() => {
+    _ = saved_pages("{tune} C4 --rhythm w,w,w,w,w,w")
+    expect saved_pages("{tune} --rhythm 'e q., h w  h.' --seed 1")
+      == saved_pages("{tune} --rhythm e,q.,h,w,h. --first-beat 1 --seed 1")
+  })
+}
+
+test "with a rhythm, the key marks as many as 100 echoes and 100 near misses" with scenarios {
+  with_tool(() => {
+    (_, key) =
+      saved_pages("{tune} --rhythm e,q,e,h,e --meter 2/4 --echoes 100 --near-misses 100 --seed 4")
+    expect key.count("class=\"echo\"") == 100 and key.count("class=\"near-miss\"") == 100
+  })
+}
+
 const refusals: List<(Text, Text)> = [
   ("C4 D4 E4 G4", "a motif has five or six notes, such as C4 D4 E4 G4 D4, but this has 4"),
   ("{tune} C4 C4", "a motif has five or six notes, such as C4 D4 E4 G4 D4, but this has 7"),
@@ -111,6 +138,24 @@ const refusals: List<(Text, Text)> = [
     "found no melody in the range C4-E4 without accidental copies: widen it",
   ),
   ("{tune} --meter 6/8", "--meter has to be 2/4, 3/4 or 4/4"),
+  (
+    "{tune} --rhythm q,q,e.,q,q",
+    "--rhythm has \"e.\", which isn't a length: write e, q, q., h, h. or w",
+  ),
+  ("{tune} --rhythm q,q,q,q", "--rhythm needs a length for each of the motif's 5 notes, but has 4"),
+  (
+    "{tune} --rhythm q,q,q,q,q,q",
+    "--rhythm needs a length for each of the motif's 5 notes, but has 6",
+  ),
+  ("{tune} --rhythm ,", "--rhythm needs a length for each of the motif's 5 notes, but has 0"),
+  ("{tune} --rhythm q,q,q,h,q --key k.svg", "in --rhythm, note 4 would cross a bar line"),
+  ("{tune} --rhythm w,w,w,w,w --first-beat 2", "in --rhythm, note 1 would cross a bar line"),
+  ("{tune} --rhythm q,q,q,h,h --meter 3/4", "in --rhythm, note 5 would cross a bar line"),
+  ("{tune} --rhythm q,q,q,q,q --meter 3/4 --first-beat 4", "--first-beat has to be 1 to 3 in 3/4"),
+  ("{tune} --rhythm q,q,q,q,q --first-beat 0", "--first-beat has to be 1 to 4 in 4/4"),
+  ("{tune} --rhythm q,q,q,q,q --first-beat 1.5", "--first-beat has to be 1 to 4 in 4/4"),
+  ("{tune} --first-beat 2", "--first-beat needs --rhythm"),
+  ("{tune} --first-beat 1", "--first-beat needs --rhythm"),
 ]
 
 test "says what's wrong with a request, and saves nothing" with scenarios {
@@ -122,7 +167,7 @@ test "says what's wrong with a request, and saves nothing" with scenarios {
 
     expect run_command("{tune} --echoes 0 -o out.svg").exit_code == 2
     expect run_command("{tune} --near-misses -1 -o out.svg").exit_code == 2
-    expect read_file("out.svg") is none
+    expect read_file("out.svg") is none and read_file("k.svg") is none
   })
 }
 

@@ -3,12 +3,13 @@ import cli
 import ./motif { Disguise, Motif }
 import ./pitch { Pitch, Spelling }
 import ./puzzle { EchoCount, NearMissCount, Request }
-import ./rhythm
+import ./rhythm { Length, Meter, Rhythm }
 import ./scale { Scale }
 
 // Hides a motif of five or six notes, such as C4 D4 E4 G4 D4, in a melody, and prints the puzzle
 // as an SVG page. If you name no disguise, it uses all three. A near miss is a copy that has one
-// wrong note.
+// wrong note. To give the motif a rhythm that every echo keeps, as in Happy Birthday, write:
+// G4 G4 A4 G4 C5 B4 --rhythm e,e,q,q,q,h --meter 3/4 --first-beat 3
 pub data Options {
   notes: List<Text>,  // the motif, where C4 is middle C, as in C4, F#4 or Bb3
   higher: Bool,  // hide copies that are moved higher
@@ -19,6 +20,8 @@ pub data Options {
   range: Text?,  // such as C4-E5 (default: a little wider than the motif)
   scale: Text?,  // such as G, Bb or Em (default: the simplest major scale that fits)
   meter: Text = "4/4",  // 2/4, 3/4 or 4/4
+  rhythm: Text?,  // a length for each note: e (eighth), q (quarter), q., h (half), h. or w (whole)
+  first_beat: Text?,  // with --rhythm, the beat of the bar that the motif begins on (1 by default)
   seed: u64?,  // make the same puzzle again, by the number at the foot of its page
   out: cli.File?,  // save the puzzle here, and don't print it
   key: cli.File?,  // also save the answer key, as SVG
@@ -30,6 +33,8 @@ Options is cli.Cli {
   range as "--range LOW-HIGH",
   scale as "--scale NAME",
   meter as "--meter TIME",
+  rhythm as "--rhythm LENGTHS",
+  first_beat as "--first-beat N",
   out as "-o --out"
 }
 
@@ -50,6 +55,39 @@ fn parse_range(text: Str) -> List<Spelling> {
   }
 
   [low, high]
+}
+
+fn parse_length(text: Str) -> Length {
+  rhythm.parse_length(text) else fail Mistake {
+    message: "--rhythm has \"{text}\", which isn't a length: write e, q, q., h, h. or w",
+  }
+}
+
+fn parse_beat(text: Str, meter: Meter) -> Int {
+  if text.to_int() is some(beat) and 1 <= beat <= meter.beats { return beat }
+  fail Mistake { message: "--first-beat has to be 1 to {meter.beats} in {meter.text()}" }
+}
+
+fn Options.motif_rhythm(self, tune: Motif, meter: Meter) -> Rhythm? {
+  if @rhythm is not some(text) {
+    if @first_beat is not none { fail Mistake { message: "--first-beat needs --rhythm" } }
+    return none
+  }
+
+  lengths = text.replace(",", " ").words().list().map(word => parse_length(word))
+  if lengths.size != tune.size {
+    fail Mistake {
+      message: "--rhythm needs a length for each of the motif's {tune.size} notes, but has {lengths.size}",
+    }
+  }
+
+  beat = if @first_beat is some(typed) { parse_beat(typed, meter) } else { 1 }
+  timing = Rhythm { lengths, offset: (beat - 1) * rhythm.eighths_per_beat }
+  _ = timing.bars(meter) catch crossing {
+    fail Mistake { message: "in --rhythm, note {crossing.at + 1} would cross a bar line" }
+  }
+
+  timing
 }
 
 // Leaves two steps below the motif and three above, and at least an octave, so it has a home note.
@@ -113,6 +151,9 @@ pub fn Options.request(self) -> Request {
   ends: List<Spelling> = if @range is some(text) { parse_range(text) } else { [] }
   (low, high) = if ends is [first, last] { (first.pitch, last.pitch) } else { default_range(tune) }
   named = Disguise.all.filter(disguise => @names(disguise))
+  chosen_scale = choose_scale(@scale, typed + ends)
+  meter = rhythm.parse_meter(@meter)
+    else fail Mistake { message: "--meter has to be 2/4, 3/4 or 4/4" }
   Request {
     motif: tune,
     learned: if named.is_empty() { Disguise.all } else { named },
@@ -120,8 +161,8 @@ pub fn Options.request(self) -> Request {
     near_miss_count: @near_misses,
     low,
     high,
-    scale: choose_scale(@scale, typed + ends),
-    meter: rhythm.parse_meter(@meter)
-      else fail Mistake { message: "--meter has to be 2/4, 3/4 or 4/4" },
+    scale: chosen_scale,
+    meter,
+    rhythm: @motif_rhythm(tune, meter),
   }
 }

@@ -9,11 +9,14 @@ pub data Run { start: Int, timing: Rhythm }
 // A bar or a part of one, between two offsets, and how many notes it's to have.
 data Span { from: Int, to: Int, note_count: Int }
 
-// What's left of a line beside the widest signatures, so that no note is squeezed.
-const max_line_width = 654
+// As crowded as 23 notes in eight bars of 2/4, which a melody with no fixed runs can have.
+const max_line_width = 702
 
 // Not even eighths could fit more.
-const max_line_notes = 29
+const max_line_notes = 31
+
+// A line with fewer notes looks empty.
+const min_line_notes = 6
 
 fn fewest_notes(meter: Meter, from: Int, to: Int) -> Int {
   rhythm.easy_fillings(meter, from, to).map(lengths => lengths.size).min()
@@ -96,7 +99,8 @@ fn line_ends(meter: Meter, note_count: Int, runs: [Run]) -> List<Bool> {
   can_end
 }
 
-// Draws the line that begins at `start`, so that the lines come out about even.
+// Draws the line that begins at `start`. It's as long as will fit, to save paper, unless that
+// leaves just a few notes for the last line.
 fn next_line(meter: Meter, start: Int, runs: [Run], can_end: [Bool], edit rng: Rng) -> Phrase {
   left = can_end.size - start
   var fitting = List<Phrase>(), most = 0
@@ -108,7 +112,7 @@ fn next_line(meter: Meter, start: Int, runs: [Run], can_end: [Bool], edit rng: R
     most = size
   }
 
-  share = left.ceil_div(left.ceil_div(most))
+  share = if most < left < most + min_line_notes { left.ceil_div(2) } else { most }
   fitting.min_by(phrase => (phrase.sum(bar => bar.size) - share).abs())
     else panic("any one run fits on a line")
 }

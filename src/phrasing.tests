@@ -74,3 +74,10 @@ test "a gap may be longer than a line" {
   var rng = random.new(1)
   for extra in 0..60 { expect_set(meter, [timing, timing], extra, edit rng) }
 }
+
+test "a melody with no fixed runs can be as crowded as the fullest line here" {
+  var rng = random.new(1)
+  can_start_line = List.filled_by(66, at => at % 6 == 5)
+  phrases = rhythm.draw(:two_four, can_start_line, edit rng)
+  expect phrases.any(phrase => staff.natural_width(phrase) >= max_line_width)
+}
