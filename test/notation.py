@@ -66,6 +66,7 @@ class Note:
     step: int
     eighths: int
     head: Shape = dataclasses.field(compare=False)
+    beam: Shape | None = dataclasses.field(compare=False)
 
 
 @dataclasses.dataclass
@@ -104,8 +105,9 @@ class Staff:
         assert not self.unread, f"stray ink: {self.unread}"
 
         self.unread = sorted((each for each in shapes if each.color != BLACK), key=lambda s: s.x)
-        self.captions = [each.text for note in self.notes for each in self.take(
+        self.names = [each for note in self.notes for each in self.take(
             lambda s: s.text and is_near(s.x, note.head.x) and s.y > note.head.bottom + SPACE)]
+        self.captions = [name.text for name in self.names]
         self.brackets = [self.read_bracket(stroke)
                          for stroke in self.take(lambda s: not s.is_filled and not s.text)]
         assert not self.unread, f"stray marks: {self.unread}"
@@ -178,7 +180,7 @@ class Staff:
         assert look in EIGHTHS, f"no note looks like {look}"
         octave, letter = divmod(self.middle_step + height, 7)
         name = f"{LETTERS[letter]}{self.signature.get(LETTERS[letter], '')}{octave}"
-        return Note(name, step(name), EIGHTHS[look], head)
+        return Note(name, step(name), EIGHTHS[look], head, next(filter(is_beam, tails), None))
 
     def read_bracket(self, stroke):
         def take_within(test):

@@ -34,3 +34,12 @@ grep -q -e '--key names the same file' err
 } | wc -c > size
 [ -e finished ]
 [ "$(cat size)" -gt 500000000 ]
+
+# So does one with long notes in its rhythm.
+{
+  "$PROGRAM" C0 C0 C0 D0 B9 B9 --upside-down --range C0-B9 --rhythm w,w,w,w,w,e --seed 1 \
+    --echoes 100 --near-misses 100 --out long.svg --key key.svg --sound /dev/stdout
+  touch finished-in-rhythm
+} | wc -c > size
+[ -e finished-in-rhythm ]
+[ "$(cat size)" -gt 500000000 ]

@@ -13,6 +13,9 @@ from notation import Staff, step
 ALL = ["higher", "upside down", "backward"]
 WARNING = "Beware of near misses, which have one wrong note."
 CHANCE_NOTE = "Near misses that came about by chance are not marked."
+ADVICE = "Count steps on the staff, and ignore the rhythm and the bar lines."
+RHYTHM_ADVICE = "The rhythm is a clue, but count steps on the staff to be sure."
+LENGTHS = {1: "e", 2: "q", 3: "q.", 4: "h", 6: "h.", 8: "w"}
 
 
 def moves(notes):
@@ -89,13 +92,33 @@ def check_bars(lines, beats):
                 for left, right in zip([0] + line.bar_xs, line.bar_xs)]
         assert all(sum(bar) == 2 * beats and min(bar) > 0 for bar in bars), bars
         assert len(bars[-1]) == 1, "a line has to end on a note that fills its bar"
-        assert xs[-1] < line.bar_xs[-1] and min(moves(xs)) >= 15
+        assert xs[-1] < line.bar_xs[-1] and min(moves(xs), default=20) >= 20
+        check_beams(line)
+
+
+def check_beams(staff, time=0):
+    """Two eighths share a beam just if they fill a beat. The first note begins at `time`."""
+    partners = {}
+    for at, note in enumerate(staff.notes):
+        if time % 2 == 0 and [each.eighths for each in staff.notes[at:at + 2]] == [1, 1]:
+            partners[at] = partners[at + 1] = [at, at + 1]
+        assert [i for i, other in enumerate(staff.notes) if note.beam and other.beam is note.beam] \
+            == partners.get(at, [])
+        time += note.eighths
+
+
+def written(staff, places):
+    """Returns the lengths of these notes and the bar lines between them, as in "e e | q"."""
+    notes = [staff.notes[at] for at in places]
+    symbols = [(note.head.x, LENGTHS[note.eighths]) for note in notes]
+    symbols += [(x, "|") for x in staff.bar_xs if notes[0].head.x < x < notes[-1].head.x]
+    return " ".join(text for _, text in sorted(symbols))
 
 
 def span(words):
     """Returns where a text begins and ends at most, if its letters average 0.6 of their size."""
     width = 0.6 * float(words.style["font-size"]) * len(words.text)
-    left = words.x - width * {"start": 0, "end": 1}[words.style.get("text-anchor", "start")]
+    left = words.x - width * {"start": 0, "middle": 0.5, "end": 1}[words.style.get("text-anchor", "start")]
     return left, left + width
 
 
@@ -108,8 +131,29 @@ def check_warnings(page, key):
     assert span(note)[1] <= key.lines[-1].right, "the note runs into the margin"
 
 
-def check(typed, low, high, clef, beats, count, learned, *options, near_misses=3):
-    """Makes a puzzle and checks it, and returns its worksheet. `clef` is the one to expect."""
+def check_motif_rhythm(staff, beats, bars, beat):
+    assert staff.meter == f"{beats}/4" and written(staff, range(len(staff.notes))) == bars
+    ends_bar = (2 * (beat - 1) + sum(note.eighths for note in staff.notes)) % (2 * beats) == 0
+    assert len(staff.bar_xs) == bars.count("|") + ends_bar
+    check_beams(staff)
+    for left, right in zip(staff.names, staff.names[1:]):
+        assert span(left)[1] < span(right)[0], "two names overlap"
+
+
+def check_copies(key, beats, forward, backward):
+    for line in key.lines:
+        for bracket in line.brackets:
+            time = sum(note.eighths for note in line.notes[:bracket.notes[0]]) % (2 * beats)
+            assert (written(line, bracket.notes), 1 + time / 2) \
+                == (backward if "backward" in bracket.label else forward)
+
+
+def check(typed, low, high, clef, beats, count, learned, *options, near_misses=3, rhythms=None):
+    """Makes a puzzle and checks it, and returns its worksheet. `clef` is the one to expect.
+    `rhythms` has the motif's bars and first beat, and then those to expect of a backward copy."""
+    if rhythms:
+        bars, beat = rhythms[0]
+        options += ("--rhythm", bars.replace("| ", ""), "--first-beat", str(beat))
     print(typed, low, high, beats, count, learned, *options)
     flags = ["--" + name.replace(" ", "-") for name in learned]
     subprocess.run(
@@ -125,6 +169,9 @@ def check(typed, low, high, clef, beats, count, learned, *options, near_misses=3
         for staff in [sheet.motif] + sheet.lines:
             assert staff.clef == clef and staff.signature == page.motif.signature
         check_bars(sheet.lines, beats)
+        assert f"{RHYTHM_ADVICE if rhythms else ADVICE} {WARNING}" in sheet.words
+        if rhythms:
+            check_motif_rhythm(sheet.motif, beats, *rhythms[0])
         assert sheet.foot[0].text.endswith(f", seed {options[options.index('--seed') + 1]}")
 
     motif, notes = ([note.step for note in each] for each in (page.motif.notes, page.melody))
@@ -136,6 +183,8 @@ def check(typed, low, high, clef, beats, count, learned, *options, near_misses=3
     assert key.melody == page.melody
     assert not any(line.brackets or line.captions for line in page.lines), "answers are given away"
     check_key(key, motif, learned, answers, near_misses)
+    if rhythms:
+        check_copies(key, beats, *rhythms)
     check_warnings(page, key)
     return page
 
@@ -152,13 +201,13 @@ def key_number(name):
         + name.count("#") - name.count("b")
 
 
-def check_sound(*request):
+def check_sound(*request, rhythms=None):
     """Listens for the notes that the page shows, under its clef and its key signature."""
-    page = check(*request, 2, ALL, "--sound", "tune.wav", "--seed", "1")
+    page = check(*request, 2, ALL, "--sound", "tune.wav", "--seed", "1", rhythms=rhythms)
     motif, melody = page.motif.notes, [(note.name, note.eighths) for note in page.melody]
     with wave.open("tune.wav") as sound:
         assert sound.getparams()[:3] == (1, 2, 44100)
-        for name, length in [(note.name, 2) for note in motif] + [(None, 6)] + melody:
+        for name, length in [(note.name, note.eighths or 2) for note in motif] + [(None, 6)] + melody:
             samples = struct.unpack(f"<{length * 14700}h", sound.readframes(length * 14700))
             if name is None:
                 assert not any(samples)
@@ -202,5 +251,21 @@ check_signatures()
 check_sound("G4 F#4 D4 E4 B4", "D4", "E5", "treble", 3)
 check_sound("Eb3 Fb3 Ab3 Cb4 Bb3", "Cb3", "Eb4", "bass", 4)  # Cb4 sounds as B3.
 
+LONDON_BRIDGE = ("q. e q q | q q", 1), ("q q | q q e q.", 3)
+BIRTHDAY = ("e e | q q q | h", 3), ("h | q q q | e e", 2)
+for number in range(1, 5):
+    seed = ["--seed", str(number)]
+    check("G4 A4 G4 F4 E4 F4", "C4", "D5", "treble", 4, 5, ALL, *seed, rhythms=LONDON_BRIDGE)
+    check("G4 G4 A4 G4 C5 B4", "E4", "F5", "treble", 3, 5, ALL, *seed, rhythms=BIRTHDAY)
+    check("C4 D4 E4 F4 G4", "A3", "C5", "treble", 4, 5, ["upside down", "backward"], *seed,
+          rhythms=[("e e e e h", 1), ("h e e e e", 1)])
+    check("Cb3 Db3 Eb3 Gb3 Fb3 Ab3", "Ab2", "Cb4", "bass", 4, 5, ALL, *seed,
+          rhythms=[("w | w | w | w | w | w", 1)] * 2)
+    check("C#4 D#4 E#4 G#4 B#4 A#4", "A#3", "E#5", "treble", 4, 5, ALL, *seed,
+          rhythms=[("e q. | w | h. q | e", 3), ("e | q h. | w | q. e", 4.5)])
+check_sound("G4 G4 A4 G4 C5 B4", "E4", "F5", "treble", 3, rhythms=BIRTHDAY)
+
 # The most that can be asked for.
+check("C4 D4 E4 G4 D4", "A3", "C5", "treble", 2, 100, ALL, "--seed", "4", near_misses=100,
+      rhythms=[("e q e | h | e", 1), ("e | h | e q e", 2.5)])
 check("C4 D4 E4 F4 G4", "A3", "E5", "treble", 4, 100, ALL, "--seed", "1", near_misses=100)
