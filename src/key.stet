@@ -32,8 +32,13 @@ pub spec fn names_echo(mark: Mark, start: Int, made: Puzzle) -> Bool {
     and every row in 0..disguises.size { mark.labels[row].contains(disguises[row].label) }
 }
 
-pub spec fn rings(mark: Mark, miss: NearMiss) -> Bool {
-  mark.start == miss.start and mark.wrong_note == miss.wrong_note
+// Whether the mark points to the near miss's wrong note, and says so if its rhythm is backward.
+pub spec fn rings(mark: Mark, miss: NearMiss, made: Puzzle) -> Bool {
+  mark.start == miss.start
+    and mark.wrong_note == miss.wrong_note
+    and if made.request.rhythm is not none and puzzle.is_backward(miss.echo, made.request) {
+      mark.labels.size == 1 and mark.labels[0].contains("backward")
+    }
 }
 
 fn echo_mark(made: Puzzle, start: Int, number: Int) -> Mark {
@@ -52,6 +57,24 @@ fn echo_mark(made: Puzzle, start: Int, number: Int) -> Mark {
   Mark { start, labels, ink: color(disguises[0]) }
 }
 
+fn near_miss_mark(made: Puzzle, miss: NearMiss) -> Mark {
+  claim rings(result, miss, made)
+
+  // The label has to explain a mirrored rhythm, even if another disguise fits the echo too.
+  disguise = if made.request.mirrors(miss.echo) {
+    Disguise.backward
+  } else {
+    made.request.disguises_of(miss.echo)[0]
+  }
+
+  Mark {
+    start: miss.start,
+    labels: ["near miss ({disguise.label})"],
+    ink: near_miss_ink,
+    wrong_note: miss.wrong_note,
+  }
+}
+
 // Returns a mark for each echo and each near miss, in the melody's order.
 pub fn marks(made: Puzzle) -> List<Mark> {
   claim every start in made.echo_starts {
@@ -59,7 +82,7 @@ pub fn marks(made: Puzzle) -> List<Mark> {
   }
 
   claim every miss in made.near_misses {
-    any mark in result { rings(mark, miss) }
+    any mark in result { rings(mark, miss, made) }
   }
 
   // So nothing else is marked, and nothing is marked twice.
@@ -68,22 +91,7 @@ pub fn marks(made: Puzzle) -> List<Mark> {
 
   var all = List<Mark>()
   for index, start in made.echo_starts { all.push(echo_mark(made, start, index + 1)) }
-  for miss in made.near_misses {
-    // The label has to explain a mirrored rhythm, even if another disguise fits the echo too.
-    disguise = if made.request.mirrors(miss.echo) {
-      Disguise.backward
-    } else {
-      made.request.disguises_of(miss.echo)[0]
-    }
-
-    all.push(Mark {
-      start: miss.start,
-      labels: ["near miss ({disguise.label})"],
-      ink: near_miss_ink,
-      wrong_note: miss.wrong_note,
-    })
-  }
-
+  for miss in made.near_misses { all.push(near_miss_mark(made, miss)) }
   all.sorted_by(mark => mark.start)
 }
 

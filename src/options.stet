@@ -143,6 +143,15 @@ pub fn Options.request(self) -> Request {
       and result.learned.has(:backward) == (@backward or names_none)
   }
 
+  // A rhythm is never dropped or made up, and it can be written in the meter.
+  claim if succeeds { (result.rhythm is none) == (@rhythm is none) }
+  claim if @rhythm is none and @first_beat is not none { fails }
+  claim if succeeds and result.rhythm is some(timing) {
+    timing.lengths.size == result.motif.size
+      and 0 <= timing.offset < 2 * result.meter.beats
+      and every at in 0..timing.lengths.size { not rhythm.crosses(timing, at, result.meter) }
+  }
+
   typed = @notes.join(" ").replace(",", " ").words().list().map(word => parse_note(word))
   tune = Motif.of(typed.map(note => note.pitch)) else fail Mistake {
     message: "a motif has five or six notes, such as C4 D4 E4 G4 D4, but this has {typed.size}",

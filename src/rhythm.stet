@@ -67,10 +67,23 @@ pub fn Rhythm.mirrored(self, meter: Meter) -> Rhythm {
   }
 }
 
+// Whether a bar line falls inside this note.
+pub spec fn crosses(timing: Rhythm, at: Int, meter: Meter) -> Bool {
+  0 <= at < timing.lengths.size and {
+    onset = timing.offset + timing.lengths[..at].sum(length => length.eighths)
+    onset % (2 * meter.beats) + timing.lengths[at].eighths > 2 * meter.beats
+  }
+}
+
 // Cuts the notes at the bar lines. The first and last bars may be incomplete.
 pub fn Rhythm.bars(self, meter: Meter) -> List<Bar> {
+  require 0 <= @offset < meter.bar_eighths()
+  claim succeeds == every at in 0..@lengths.size { not crosses(self, at, meter) }
+
   var bars = List<Bar>(), bar = List<Length>(), time = @offset
   for at, length in @lengths {
+    invariant time == (@offset + @lengths[..at].sum(each => each.eighths)) % (2 * meter.beats)
+
     bar.push(length)
     time += length.eighths
     if time > meter.bar_eighths() { fail Crossing { at } }
