@@ -2,6 +2,7 @@
 import random { Rng }
 import ./gap
 import ./motif { Disguise }
+import ./page
 import ./phrasing { Run }
 import ./pitch { Pitch }
 import ./puzzle { NearMiss, Puzzle, Request }
@@ -187,7 +188,8 @@ pub fn compose(request: Request, seed: u64, drafts: Int = max_drafts) -> Puzzle 
     phrases = if request.rhythm is none {
       rhythm.draw(request.meter, draft.can_start_line, edit rng)
     } else {
-      phrasing.draw(request.meter, draft.notes.size, draft.runs, edit rng)
+      room = page.room_for_bars(request)
+      phrasing.draw(request.meter, room, draft.notes.size, draft.runs, edit rng)
     }
 
     return Puzzle.checked(request, draft.notes, phrases, draft.near_misses) catch rule {

@@ -37,6 +37,9 @@ fn staff_for(request: Request) -> Staff {
   Staff { clef: staff.clef_for(request.low, request.high), scale: request.scale }
 }
 
+// How wide the bars of any line can be without being squeezed.
+pub fn room_for_bars(request: Request) -> Int { staff_for(request).room_for_bars(line_width) }
+
 fn draw_sketch(heights: [Int], ink: Str) -> Html {
   var marks = List<Html>()
   for i, y in heights {

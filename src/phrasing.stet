@@ -101,13 +101,20 @@ fn line_ends(meter: Meter, note_count: Int, runs: [Run]) -> List<Bool> {
 
 // Draws the line that begins at `start`. It's as long as will fit, to save paper, unless that
 // leaves just a few notes for the last line.
-fn next_line(meter: Meter, start: Int, runs: [Run], can_end: [Bool], edit rng: Rng) -> Phrase {
+fn next_line(
+  meter: Meter,
+  width: Int,
+  start: Int,
+  runs: [Run],
+  can_end: [Bool],
+  edit rng: Rng,
+) -> Phrase {
   left = can_end.size - start
   var fitting = List<Phrase>(), most = 0
   for size in 1..=min(left, max_line_notes) {
     if not can_end[start + size - 1] { continue }
     phrase = draw_line(meter, start, start + size, runs, edit rng)
-    if staff.natural_width(phrase) > max_line_width { continue }
+    if staff.natural_width(phrase) > width { continue }
     fitting.push(phrase)
     most = size
   }
@@ -118,14 +125,15 @@ fn next_line(meter: Meter, start: Int, runs: [Run], can_end: [Bool], edit rng: R
 }
 
 // Returns the lines for a melody. Its runs are in order, with `min_gap` notes or more around each.
-pub fn draw(meter: Meter, note_count: Int, runs: [Run], edit rng: Rng) -> List<Phrase> {
+// No line needs more than `room`, since squeezing it could push a flag into the next note.
+pub fn draw(meter: Meter, room: Int, note_count: Int, runs: [Run], edit rng: Rng) -> List<Phrase> {
   claim rhythm.are_full(result, meter)
   claim rhythm.note_count_of(result) == note_count
 
   can_end = line_ends(meter, note_count, runs)
   var phrases = List<Phrase>(), start = 0
   while start != note_count {
-    phrase = next_line(meter, start, runs, can_end, edit rng)
+    phrase = next_line(meter, min(room, max_line_width), start, runs, can_end, edit rng)
     if phrase.any(bar => bar.sum(length => length.eighths) != meter.bar_eighths()) {
       panic("a bar isn't full")
     }

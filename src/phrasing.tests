@@ -33,6 +33,8 @@ fn every_rhythm(meter: Meter, size: Int) -> List<Rhythm> {
   })
 }
 
+const least_room = 654  // Beside seven sharps.
+
 // Sets the rhythms in turn, with `extra` more notes in each gap than it needs.
 fn expect_set(meter: Meter, timings: [Rhythm], extra: Int, edit rng: Rng) {
   var runs = List<Run>(), note_count = 0
@@ -43,7 +45,7 @@ fn expect_set(meter: Meter, timings: [Rhythm], extra: Int, edit rng: Rng) {
   }
 
   note_count += min_gap(timings.last(), none, meter) + extra
-  phrases = draw(meter, note_count, runs, edit rng)
+  phrases = draw(meter, least_room, note_count, runs, edit rng)
   lengths = rhythm.lengths_of(phrases)
   expect lengths.size == note_count
   for run in runs {
@@ -54,7 +56,7 @@ fn expect_set(meter: Meter, timings: [Rhythm], extra: Int, edit rng: Rng) {
   var end = 0
   for phrase in phrases {
     expect phrase.all(bar => eighths(bar) == 2 * meter.beats)
-    expect phrase.last()?.size == 1 and staff.natural_width(phrase) <= max_line_width
+    expect phrase.last()?.size == 1 and staff.natural_width(phrase) <= least_room
     end += phrase.sum(bar => bar.size)
     expect not runs.any(run => run.start < end < run.start + run.timing.lengths.size)
   }

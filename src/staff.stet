@@ -52,6 +52,9 @@ pub fn Staff.y(self, note: Pitch) -> Int { (@clef.middle_line - note) * step_hei
 // Where the clef and the key signature end.
 fn Staff.opening_width(self) -> Int { 46 + @scale.signature.abs() * accidental_width }
 
+// What's left for the bars of a line that shows its meter.
+pub fn Staff.room_for_bars(self, width: Int) -> Int { width - @opening_width() - meter_width }
+
 fn Staff.blank_line(self, width: Int) -> Line {
   var marks = List<Html>()
   for y in -20..=20 by 10 {
