@@ -19,16 +19,32 @@ A long melody makes one page that's longer than A4. Print that with "fit to page
 
 It exits with 2 for a request that it can't meet, and with 1 for a file that it can't save.
 
+## Giving the motif a rhythm
+
+These are London Bridge and Happy Birthday:
+
+    out/echoes G4 A4 G4 F4 E4 F4 --rhythm q.,e,q,q,q,q > puzzle.svg
+    out/echoes G4 G4 A4 G4 C5 B4 --rhythm "e e q q q h" --meter 3/4 --first-beat 3 > puzzle.svg
+
+`--rhythm` takes a length for each note: `e` (eighth), `q` (quarter), `q.`, `h` (half), `h.` or `w` (whole), where a dot makes a dotted note. Separate them with commas, or with spaces inside quotes. There are no ties, so no note may cross a bar line.
+
+`--first-beat` is the beat on which the motif begins, for a tune with an upbeat. It runs from 1, the default, to the number of beats in a bar, and needs `--rhythm`.
+
+A higher or upside-down echo then has the motif's lengths, and begins on the same beat. A backward one is the mirror image, which ends as far before a bar line as the motif begins after one. So Happy Birthday, `e e | q q q | h` from beat 3, becomes `h | q q q | e e` from beat 2. A planted near miss has the rhythm of the echo that it spoils. The rhythm is only a clue, and echoes are still counted by steps on the staff.
+
+Without `--rhythm`, the motif is just pitches, and each echo gets a rhythm of its own.
+
 ## How sure it is
 
 The proofs are about the notes, their lengths and the key's marks. They stop before those become ink or sound, and they don't say that a melody is found, or that the program can't panic.
 
 **Proved:**
-- Every bar of the melody has the right number of beats, and the bars have a place for each note.
+- Every bar of the melody has the right number of beats, and the bars have a place for each note. With a rhythm, that's because each line is checked on every run.
 - The code that recognizes an echo agrees with the definition of each disguise, in steps on the staff.
 - The list of a disguise's copies has every one that fits the range, and no other.
-- The key has one mark for each echo, whose label names each learned disguise that fits it. It has one for each listed near miss, which points to its wrong note, and no others. Each echo's mark is handed to the code that draws it, and none is for the worksheet. That it then shows over the right notes, with the right number and no other disguise's name, is only tested, as is drawing the near misses.
+- The key has one mark for each echo, whose label names each learned disguise that fits it. It has one for each listed near miss, which points to its wrong note and says backward if its rhythm is mirrored, and no others. Each echo's mark is handed to the code that draws it, and none is for the worksheet. That it then shows over the right notes, with the right number and no other disguise's name, is only tested, as is drawing the near misses.
 - The counts and the disguises of the request are those in the options. The default range holds the motif, and is at least an octave.
+- The request has a rhythm just if `--rhythm` is given. It has a length for each note, begins inside a bar and has no note across a bar line. `--first-beat` alone is refused. That the lengths and the beat are the ones typed, and that every other rhythm is accepted, are only tested.
 - No melody is begun with a count outside its limits, and no file is saved until a puzzle has been made. That every count within the limits is accepted, and the refusal's message and exit code, are only tested.
 
 **Checked on every run,** before anything is written. It's proved that no puzzle gets past the check unless:
@@ -38,12 +54,14 @@ The proofs are about the notes, their lengths and the key's marks. They stop bef
 - It lists as many near misses as were asked for, and each differs from an echo by one note.
 - There are at least two notes between any two echoes or listed near misses, so none overlap and none is listed twice.
 - The gaps are singable: no move is wider than a third, except within an echo or a listed near miss.
+- With a rhythm, each echo and listed near miss has the motif's lengths and place in the bar, mirrored if the key calls that echo backward.
 
 **Only tested:**
 - That a melody is found. For every motif in a range of two or three notes, with one disguise and the default counts, a model says whether it has to be refused. With several disguises, only examples are tried there. In wider ranges, generated motifs are tried, and ones with wide leaps whose shape overlaps itself.
+- That every rhythm can be set in lines, with easy notes in between and no more crowding than without a rhythm, and that nine seeds in ten fit A4 for the two tunes above.
 - That the disguises take turns, that each echo and near miss stays on one line, and that the melody begins and ends at home.
-- Reading the command line, including the notes, the range, the scale and the meter.
+- Reading the command line, including the notes, the range, the scale, the meter and the rhythm.
 - That every page has the warning and the seed that makes it again, and that only the key has the note on near misses that come by chance.
-- That a seed gives the same puzzle as in earlier versions, for a few requests, and that one of the longest melodies fits in a WAV file.
+- That a seed gives the same pages and sound as in earlier versions, for a few requests, and that two of the longest melodies fit in a WAV file.
 - Saving the files, and that no output replaces another or runs into it.
-- The drawing and the sound. test/solve.py reads the finished pages from the shapes of their ink: the clef, the key signature, each note's pitch and length, and the key's brackets, labels and rings. It solves the worksheet, and compares the key and the sound with that. It doesn't measure letters, apart from an estimate at the foot of the key, so elsewhere it wouldn't notice words that run into each other. It needs Python 3.10 or later.
+- The drawing and the sound. test/solve.py reads the finished pages from the shapes of their ink: the clef, the key signature, each note's pitch and length, the beams and bar lines, and the key's brackets, labels and rings. It solves the worksheet, and compares the key and the sound with that. It doesn't measure letters, apart from estimates at the foot of the key and under a motif that has a rhythm, so elsewhere it wouldn't notice words that run into each other. It needs Python 3.10 or later.
