@@ -1,7 +1,9 @@
 # Notes
 
 ## Open questions about the spec
-None.
+- What should `--cadence` do for a motif that is itself five notes of a scale, up or down? The ending then has the motif's shape, so it can't go uncounted and unlabeled without breaking rules 1 to 3. For now the rules win:
+  - If the ending can be an echo, it's the last of the stated number, and the key brackets it like any other. So it is for `C4 D4 E4 F4 G4`, upside down. With `--rhythm` it has an echo's rhythm (rule 11), whose last note has to fill its bar.
+  - If it can't in any octave of the range, the request is refused, naming `--cadence`. So it is for `G4 F4 E4 D4 C4`, whose ending would be an unchanged copy. The default range doesn't grow to avoid that.
 
 ## Rules that must always hold
 1. The melody has exactly as many echoes as the page says, measured in steps on the staff.
@@ -15,6 +17,7 @@ None.
 9. A count over its limit of 100 is refused, and nothing is written.
 10. Within the limits, the same options and seed give the same melody, marks and sound as they did in earlier versions. Without `--rhythm`, they give the same pages too.
 11. With a rhythm, every echo and planted near miss has the motif's lengths and its place in the bar, mirrored if it's backward.
+12. With `--cadence`, the melody ends by walking down five notes to home, on both pages and in the sound. Without it, the same options and seed give the same pages and sound as before there was such an option.
 
 ## Other rules
 - An upside-down echo may start on any note. A backward echo keeps the motif's own notes.
@@ -30,11 +33,12 @@ None.
 - An echo or a near miss that was planted stays on one line.
 - A near miss has one note moved by a step or two. Those that come by chance aren't repaired or marked, since some motifs can't avoid them. The foot of the key says that they aren't marked, and the worksheet doesn't.
 - A motif that reads the same backward is its own backward echo, so there an unchanged copy does count.
-- The motif has to fit in the range, and so does each learned disguise. The default range runs from two steps below the motif to three above, and is at least an octave, within C0 to B9.
+- The motif has to fit in the range, and so does each learned disguise. The default range runs from two steps below the motif to three above, and is at least an octave, within C0 to B9. If `--cadence` needs more, it grows at one end by the fewest steps, downward in a tie, and still within C0 to B9. A `--range` that can't hold the ending is refused for that, whatever else it can't hold.
 - In a range of up to three notes, some motifs can't avoid accidental copies. In a range of three, those repeat one note and have a step at one end, as `C4 C4 C4 C4 D4` does. The program gives up after 200 drafts, and asks for a wider range.
 - Some of those motifs fit only if their copies come in a certain order. A range of three notes gets no complete search, so with more echoes or near misses than the default, that order may be missed, for some seeds or for all. `D4 D4 D4 D4 C4 --range C4-E4` is refused for some seeds with 9 echoes, and for nearly all with 15.
 - The staff has a key signature and no other accidentals. So the motif and the range's ends have to be spelled as in one major or natural minor scale, and `A4 G#4 A4 B4 C5` is refused.
 - The melody begins and ends on the scale's home note, if the range has one. Each line ends on a note that fills its bar.
+- With `--cadence`, the ending is in the octave that's nearest to the last hidden copy, and at least two notes come between them. It has easy rhythms and no label, unless it's an echo.
 - The clef is bass if the middle of the range is below middle C, and otherwise treble.
 - The page is A4, which holds about eight echoes and near misses in 3/4, and twelve in 4/4. With a rhythm, that depends on its lengths. A longer melody makes one longer page, and never a second sheet.
 - The sound is the motif, in its rhythm or else in quarter notes, a rest and then the melody, at 90 beats a minute.
