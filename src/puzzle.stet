@@ -1,5 +1,6 @@
 // A finished puzzle. The only way to make one is through a check of its rules, which finds the
 // echoes by reading the melody, and doesn't trust where they were planted.
+import ./cadence
 import ./motif { Disguise, Motif }
 import ./pitch { Pitch }
 import ./rhythm { Length, Meter, Phrase, Rhythm }
@@ -21,6 +22,7 @@ pub data Request {
   scale: Scale,
   meter: Meter,
   rhythm: Rhythm? = none,  // The motif's, if it has one.
+  has_cadence: Bool = false,
 }
 
 // The notes from `start` would be `echo`, but for the one at `wrong_note` within it.
@@ -65,8 +67,21 @@ pub type Puzzle {
   claim every miss in @near_misses {
     keeps_rhythm(rhythm.lengths_of(@phrases), miss.start, miss.echo, @request)
   }
+  // A cadence walks down to home, which fills the last bar.
+  claim if @request.has_cadence {
+    cadence.walks_home(@notes, @request.scale)
+      and rhythm.lengths_of(@phrases).last()?.eighths == 2 * @request.meter.beats
+  }
 
-pub type BrokenRule = echo_count | look_alike | range | near_miss | spacing | leap | rhythm
+pub type BrokenRule =
+  | echo_count
+  | look_alike
+  | range
+  | near_miss
+  | spacing
+  | leap
+  | rhythm
+  | cadence
 
 pub const min_gap = 2      // Notes between one hidden run and the next.
 pub const widest_move = 2  // In a gap, which is a third.
@@ -235,6 +250,17 @@ fn check_rhythm(lengths: [Length], start: Int, echo: [Pitch], request: Request) 
   if not is_kept { fail BrokenRule.rhythm }
 }
 
+fn check_cadence(notes: [Pitch], lengths: [Length], request: Request) {
+  claim succeeds
+    == (cadence.walks_home(notes, request.scale)
+      and lengths.last()?.eighths == 2 * request.meter.beats)
+
+  if not cadence.ends(notes, request.scale)
+      or lengths.last()?.eighths != request.meter.bar_eighths() {
+    fail BrokenRule.cadence
+  }
+}
+
 pub fn Puzzle.checked(
   take request: Request,
   take notes: List<Pitch>,
@@ -263,6 +289,7 @@ pub fn Puzzle.checked(
   }
 
   for miss in near_misses { check_rhythm(lengths, miss.start, miss.echo, request) }
+  if request.has_cadence { check_cadence(notes, lengths, request) }
   Puzzle { request, notes, phrases, echo_starts, near_misses }
 }
 

@@ -136,3 +136,19 @@ test "a near miss has to have the rhythm of the echo that it spoils" {
   check_bars(request, notes, "h. q | h q q | h h | h h | q q h | q h.", [miss])
   expect check_bars(request, notes, "h. q | h q q | h h | h. q | h q q | h h", [miss]) fails :rhythm
 }
+
+test "a cadence has to walk down five notes to home, which fills its bar" {
+  request = Request { ..lesson, low: 7, has_cadence: true }
+  notes = higher + [10, 10, 11, 10, 9, 8, 7]
+  expect check(request, notes) == [0]
+  expect check(Request { ..request, scale: Scale { signature: 1 } }, notes) fails :cadence
+  expect check(request, notes + [7]) fails :cadence
+  expect check_bars(request, notes, "q q q q | q q q q | q q q q") fails :cadence
+
+  // Each of these makes a skip or a repeat.
+  (at, note) = each((7, 10), (7, 12), (8, 11), (9, 10), (10, 9), (11, 8))
+  var broken = copy notes
+  broken[at] = note
+  expect check(request, broken) fails :cadence
+  expect check(Request { ..request, has_cadence: false }, broken) == [0]
+}

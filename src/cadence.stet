@@ -1,0 +1,26 @@
+// The ending that walks down the scale to its home note: sol, fa, mi, re, do.
+import ./pitch { Pitch }
+import ./scale { Scale }
+
+const steps_down = 4
+
+// Whether the last five notes go down by step to the home note. The claims are judged by this
+// definition, so the code doesn't share it.
+pub spec fn walks_home(notes: [Pitch], scale: Scale) -> Bool {
+  last = notes.size - 1
+  notes.size >= 5
+    and pitch.letter_of(notes[last]) == scale.tonic()
+    and every back in 1..5 { notes[last - back] == notes[last] + back }
+}
+
+// Whether the melody ends with a cadence, in any octave.
+pub fn ends(notes: [Pitch], scale: Scale) -> Bool {
+  claim result == walks_home(notes, scale)
+
+  if notes.size <= steps_down { return false }
+  for at in notes.size - steps_down..notes.size {
+    if notes[at] != notes[at - 1] - 1 { return false }
+  }
+
+  pitch.letter_of(notes[notes.size - 1]) == scale.tonic()
+}
