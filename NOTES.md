@@ -38,7 +38,7 @@
 - Some of those motifs fit only if their copies come in a certain order. A range of three notes gets no complete search, so with more echoes or near misses than the default, that order may be missed, for some seeds or for all. `D4 D4 D4 D4 C4 --range C4-E4` is refused for some seeds with 9 echoes, and for nearly all with 15.
 - The staff has a key signature and no other accidentals. So the motif and the range's ends have to be spelled as in one major or natural minor scale, and `A4 G#4 A4 B4 C5` is refused.
 - The melody begins and ends on the scale's home note, if the range has one. Each line ends on a note that fills its bar.
-- With `--cadence`, the ending is in the octave that's nearest to the last hidden copy, and at least two notes come between them. It has easy rhythms and no label, unless it's an echo.
+- With `--cadence`, the ending is in the octave whose home note is nearest to the end of the last hidden copy, and at least two notes come between them. It has easy rhythms and no label, unless it's an echo.
 - The clef is bass if the middle of the range is below middle C, and otherwise treble.
 - The page is A4, which holds about eight echoes and near misses in 3/4, and twelve in 4/4. With a rhythm, that depends on its lengths. A longer melody makes one longer page, and never a second sheet.
 - The sound is the motif, in its rhythm or else in quarter notes, a rest and then the melody, at 90 beats a minute.

@@ -24,3 +24,14 @@ pub fn ends(notes: [Pitch], scale: Scale) -> Bool {
 
   pitch.letter_of(notes[notes.size - 1]) == scale.tonic()
 }
+
+// Returns the cadence in each octave that fits between `low` and `high`, from the lowest up.
+pub fn within(low: Pitch, high: Pitch, scale: Scale) -> List<List<Pitch>> {
+  var found = List<List<Pitch>>()
+  for home in low..=high - steps_down {
+    if pitch.letter_of(home) != scale.tonic() { continue }
+    found.push(List.filled_by(steps_down + 1, at => Pitch(home + steps_down - at)))
+  }
+
+  found
+}

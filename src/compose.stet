@@ -1,5 +1,6 @@
 // Plants echoes and near misses in a melody.
 import random { Rng }
+import ./cadence
 import ./gap
 import ./motif { Disguise }
 import ./page
@@ -8,9 +9,14 @@ import ./pitch { Pitch }
 import ./puzzle { NearMiss, Puzzle, Request }
 import ./rhythm { Rhythm }
 
-pub type Refusal = motif_out_of_range | no_room(Disguise) | too_cramped
+pub type Refusal =
+  | motif_out_of_range
+  | no_room(Disguise)
+  | too_cramped
+  | no_room_for_cadence
+  | cadence_looks_alike
 
-type Plant = echo(Disguise) | near_miss(Disguise) | home
+type Plant = echo(Disguise) | near_miss(Disguise) | home | cadence
 
 // A plant's notes. For a near miss, they differ from `echo` at `wrong_note`.
 data Figure { notes: List<Pitch>, echo: List<Pitch>, wrong_note: Size? = none }
@@ -37,6 +43,12 @@ const tries_before_lingering = 100
 // In such a range, a figure may fit only next to certain others, so the order that's dealt matters.
 const max_drafts = 200
 
+// Returns the cadences that the melody may end with.
+fn endings(request: Request) -> List<List<Pitch>> {
+  cadence.within(request.low, request.high, request.scale)
+    .filter(notes => not motif.resembles(notes, request.motif))
+}
+
 // Deals the disguises out in turn, so that each is used about as often as the others.
 fn deal(request: Request, edit rng: Rng) -> List<Plant> {
   var turns = copy request.learned, plants = List<Plant>()
@@ -47,7 +59,7 @@ fn deal(request: Request, edit rng: Rng) -> List<Plant> {
   }
 
   rng.shuffle(edit plants)
-  plants + [:home]
+  plants + [if request.has_cadence { :cadence } else { :home }]
 }
 
 fn draw_echo(disguise: Disguise, request: Request, edit rng: Rng) -> List<Pitch> {
@@ -75,6 +87,11 @@ fn draw_figure(plant: Plant, last_note: Pitch, request: Request, edit rng: Rng) 
     }
     :near_miss(disguise) => spoil(draw_echo(disguise, request, edit rng), request, edit rng)
     :home => Figure { notes: [home_near(last_note, request)], echo: [] }
+    :cadence => {
+      notes = endings(request).min_by(ending => (ending[ending.size - 1] - last_note).abs())
+        else panic("a request with no ending is refused")
+      Figure { notes, echo: [] }
+    }
   }
 }
 
@@ -171,6 +188,10 @@ pub fn compose(request: Request, seed: u64, drafts: Int = max_drafts) -> Puzzle 
   require not request.learned.is_empty()
   claim if succeeds { result.request == request }
 
+  if request.has_cadence and cadence.within(request.low, request.high, request.scale).is_empty() {
+    fail Refusal.no_room_for_cadence
+  }
+
   if request.motif.any(note => note < request.low or note > request.high) {
     fail Refusal.motif_out_of_range
   }
@@ -181,6 +202,8 @@ pub fn compose(request: Request, seed: u64, drafts: Int = max_drafts) -> Puzzle 
       fail Refusal.no_room(disguise)
     }
   }
+
+  if request.has_cadence and endings(request).is_empty() { fail Refusal.cadence_looks_alike }
 
   var rng = random.new(seed)
   for _ in 0..drafts {

@@ -81,6 +81,11 @@ fn expect_fair(made: Puzzle, request: Request) {
   }
 
   expect line_start == notes.size
+  if request.has_cadence {
+    expect moves(notes.last_items(5)) == [-1, -1, -1, -1]
+    expect pitch.letter_of(notes[notes.size - 1]) == request.scale.tonic()
+  }
+
   for start in made.echo_starts { expect_in_rhythm(made, start, notes[start..start + size]) }
   for miss in made.near_misses { expect_in_rhythm(made, miss.start, miss.echo) }
 }
@@ -308,4 +313,78 @@ fn can_overlap(tune: [Pitch]) -> Bool {
       move => looks_alike([Pitch(notes[0] + move)] + notes[..notes.size - 1], tune)
     )
   })
+}
+
+// Whether the motif is five notes of a scale, up or down, and so has the shape of a cadence.
+fn is_scale(tune: [Pitch]) -> Bool { looks_alike([4, 3, 2, 1, 0], tune) }
+
+test "any other motif makes a fair puzzle that walks down to home" (
+  tune: Motif,
+  extra_echoes: Few,
+  near_miss_count: Few,
+  meter: Meter,
+  scale: Scale,
+  seed: u64,
+) {
+  request = Request {
+    motif: tune,
+    learned: [:upside_down, :backward],
+    echo_count: 1 + extra_echoes,
+    near_miss_count,
+    low: max((tune.min() else panic("a motif has notes")) - 11, 0),
+    high: min((tune.max() else panic("a motif has notes")) + 11, pitch.highest),
+    scale,
+    meter,
+    has_cadence: true,
+  }
+
+  if is_scale(tune) { return }
+  expect_fair(compose(request, seed), request)
+  expect_fair(compose(with_some_rhythm(request, seed), seed), request)
+}
+
+// C4 to G4, where the cadence can only be reached from below or by a repeat.
+const five_notes = Request { ..lesson, low: 28, high: 32, has_cadence: true }
+
+// With the notes before it, the cadence could complete a copy of any of these.
+test "a motif that has a part of the cadence makes a fair puzzle in the narrowest range" {
+  (size, disguise) = (each(5, 6), each(Disguise.upside_down, Disguise.backward))
+  for code in 0..Int(5).pow(size - 3) {
+    for top in [30, 31, 32] {
+      lead = List.filled_by(size - 3, i => Pitch(28 + code / Int(5).pow(i) % 5))
+      tune: Motif = lead + List.filled_by(3, i => Pitch(top - i))
+      if is_scale(tune) { continue }
+      request = Request {
+        ..five_notes,
+        motif: tune,
+        learned: [disguise],
+        meter: Meter.all[code % 3],
+      }
+
+      expect_fair(compose(request, u64(code)), request)
+      expect_fair(compose(with_some_rhythm(request, u64(code)), u64(code)), request)
+    }
+  }
+}
+
+test "six notes of a scale aren't made by the cadence and the note before it" (seed: u64) {
+  request = Request { ..lesson, motif: [28, 29, 30, 31, 32, 33], has_cadence: true }
+  expect_fair(compose(request, seed), request)
+}
+
+test "the cadence is in the octave that's nearest to the last copy" {
+  home = each(7, 28, 49)
+  tune: Motif = lesson.motif.map(note => Pitch(note - 28 + home))
+  request = Request { ..five_notes, motif: tune, learned: [:backward], low: 0, high: 69 }
+  expect compose(request, u64(each(0..4))).notes.last() == home
+}
+
+test "a range that can't hold the cadence is refused for that, whatever else it lacks" {
+  (low, high) = each((28, 31), (29, 38), (28, 28))
+  expect compose(Request { ..five_notes, low, high }, 1) fails :no_room_for_cadence
+}
+
+test "a cadence that could be taken for an echo is refused" {
+  falling = Request { ..lesson, motif: [32, 31, 30, 29, 28], has_cadence: true }
+  expect compose(falling, 1) fails :cadence_looks_alike
 }
