@@ -35,3 +35,11 @@ pub fn within(low: Pitch, high: Pitch, scale: Scale) -> List<List<Pitch>> {
 
   found
 }
+
+// Widens a range by the fewest steps that make room for a cadence, and downward in a tie.
+pub fn make_room(low: Pitch, high: Pitch, scale: Scale) -> (Pitch, Pitch) {
+  within(0, pitch.highest, scale)
+      .map(notes => (min(low, notes[steps_down]), max(high, notes[0])))
+      .min_by(((bottom, top)) => (top - bottom, bottom))
+    else panic("every scale has a cadence on the staff")
+}

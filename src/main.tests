@@ -120,6 +120,21 @@ test "with a rhythm, the key marks as many as 100 echoes and 100 near misses" wi
   })
 }
 
+test "with --cadence, both pages show the range that was used" with scenarios {
+  (arguments, range) = each(
+    ("{tune} --seed 1 --sound t.wav", "A3-C5"),
+    ("E4 F#4 G4 B4 A4 F#4 --scale Em --meter 3/4 --seed 2", "C4-E5"),
+    ("C4 F4 E4 F4 A4 G4 --scale F --rhythm q,q.,e,q,q,q. --first-beat 4 --seed 3", "A3-D5"),
+    ("{birthday} --seed 4", "E4-G5"),                     // A step up is fewer than two down.
+    ("B4 A4 G4 A4 B4 B4 --meter 2/4 --seed 5", "C4-E5"),  // Two steps either way.
+    ("C4 D4 E4 D4 D4 --range C4-G4 --echoes 100 --near-misses 100 --seed 6", "C4-G4"),
+  )
+  with_tool(() => {
+    (worksheet, key) = saved_pages("{arguments} --cadence")
+    expect worksheet.contains(", range {range}, ") and key.contains(", range {range}, ")
+  })
+}
+
 const refusals: List<(Text, Text)> = [
   ("C4 D4 E4 G4", "a motif has five or six notes, such as C4 D4 E4 G4 D4, but this has 4"),
   ("{tune} C4 C4", "a motif has five or six notes, such as C4 D4 E4 G4 D4, but this has 7"),
@@ -162,6 +177,14 @@ const refusals: List<(Text, Text)> = [
   ("{tune} --rhythm q,q,q,q,q --first-beat 1.5", "--first-beat has to be 1 to 4 in 4/4"),
   ("{tune} --first-beat 2", "--first-beat needs --rhythm"),
   ("{tune} --first-beat 1", "--first-beat needs --rhythm"),
+  (
+    "C4 D4 E4 D4 D4 --range B3-F4 --cadence --key k.svg",
+    "the range B3-F4 has no room for --cadence, which walks down five notes to the home note of C major: widen it",
+  ),
+  (
+    "G4 F4 E4 D4 C4 --cadence --key k.svg",
+    "--cadence would end the melody with the motif's own shape: change the motif, or leave out --cadence",
+  ),
 ]
 
 test "says what's wrong with a request, and saves nothing" with scenarios {

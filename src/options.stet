@@ -1,5 +1,6 @@
 // The command line, and the request that it stands for.
 import cli
+import ./cadence
 import ./motif { Disguise, Motif }
 import ./pitch { Pitch, Spelling }
 import ./puzzle { EchoCount, NearMissCount, Request }
@@ -22,9 +23,11 @@ pub data Options {
   meter: Text = "4/4",  // 2/4, 3/4 or 4/4
   rhythm: Text?,  // a length for each note: e (eighth), q (quarter), q., h (half), h. or w (whole)
   first_beat: Text?,  // with --rhythm, the beat of the bar that the motif begins on (1 by default)
-  seed: u64?,  // make the same puzzle again, by the number at the foot of its page
-  out: cli.File?,  // save the puzzle here, and don't print it
-  key: cli.File?,  // also save the answer key, as SVG
+  // end by walking down five notes to home (sol fa mi re do): the default range grows to fit them
+  cadence: Bool,
+  seed: u64?,        // make the same puzzle again, by the number at the foot of its page
+  out: cli.File?,    // save the puzzle here, and don't print it
+  key: cli.File?,    // also save the answer key, as SVG
   sound: cli.File?,  // also save the motif and the melody, as WAV
 }
 
@@ -158,9 +161,15 @@ pub fn Options.request(self) -> Request {
   }
 
   ends: List<Spelling> = if @range is some(text) { parse_range(text) } else { [] }
-  (low, high) = if ends is [first, last] { (first.pitch, last.pitch) } else { default_range(tune) }
   named = Disguise.all.filter(disguise => @names(disguise))
   chosen_scale = choose_scale(@scale, typed + ends)
+  (low, high) = if ends is [first, last] {
+    (first.pitch, last.pitch)
+  } else {
+    (bottom, top) = default_range(tune)
+    if @cadence { cadence.make_room(bottom, top, chosen_scale) } else { (bottom, top) }
+  }
+
   meter = rhythm.parse_meter(@meter)
     else fail Mistake { message: "--meter has to be 2/4, 3/4 or 4/4" }
   Request {
@@ -173,5 +182,6 @@ pub fn Options.request(self) -> Request {
     scale: chosen_scale,
     meter,
     rhythm: @motif_rhythm(tune, meter),
+    has_cadence: @cadence,
   }
 }
