@@ -2,7 +2,7 @@
 import ./pitch { Pitch }
 import ./scale { Scale }
 
-const steps_down = 4
+pub const steps_down = 4
 
 // Whether the last five notes go down by step to the home note. The claims are judged by this
 // definition, so the code doesn't share it.

@@ -43,17 +43,37 @@ const tries_before_lingering = 100
 // In such a range, a figure may fit only next to certain others, so the order that's dealt matters.
 const max_drafts = 200
 
-// Returns the cadences that the melody may end with.
-fn endings(request: Request) -> List<List<Pitch>> {
-  cadence.within(request.low, request.high, request.scale)
-    .filter(notes => not motif.resembles(notes, request.motif))
+// Returns the cadences that the melody may end with. One that has the motif's shape has to be an
+// echo, and an echo's rhythm has to let its last note fill a bar.
+fn endings(request: Request) -> List<Figure> {
+  cadence.within(request.low, request.high, request.scale).filter_map(notes => {
+    if not motif.resembles(notes, request.motif) { return Figure { notes, echo: [] } }
+    if request.disguises_of(notes).is_empty() { return none }
+    figure = Figure { notes, echo: notes }
+    timing = figure.timing(request) else return figure
+    if timing.lengths.last()?.eighths == request.meter.bar_eighths() { figure } else { none }
+  })
+}
+
+// Returns a disguise that the cadence wears, if the melody ends with one that's an echo.
+fn disguise_of_ending(request: Request) -> Disguise? {
+  if not request.has_cadence { return none }
+  request.disguises_of(endings(request)[0].notes).first()
 }
 
 // Deals the disguises out in turn, so that each is used about as often as the others.
 fn deal(request: Request, edit rng: Rng) -> List<Plant> {
   var turns = copy request.learned, plants = List<Plant>()
   rng.shuffle(edit turns)
-  for i in 0..request.echo_count + request.near_miss_count {
+
+  // A cadence that's an echo takes the first turn, though it comes last in the melody.
+  var first_turn = 0
+  if disguise_of_ending(request) is some(worn) {
+    turns.sort_by(disguise => disguise != worn)
+    first_turn = 1
+  }
+
+  for i in first_turn..request.echo_count + request.near_miss_count {
     disguise = turns[i % turns.size]
     plants.push(if i < request.echo_count { :echo(disguise) } else { :near_miss(disguise) })
   }
@@ -87,11 +107,8 @@ fn draw_figure(plant: Plant, last_note: Pitch, request: Request, edit rng: Rng) 
     }
     :near_miss(disguise) => spoil(draw_echo(disguise, request, edit rng), request, edit rng)
     :home => Figure { notes: [home_near(last_note, request)], echo: [] }
-    :cadence => {
-      notes = endings(request).min_by(ending => (ending[ending.size - 1] - last_note).abs())
-        else panic("a request with no ending is refused")
-      Figure { notes, echo: [] }
-    }
+    :cadence =>
+      endings(request).min_by(ending => (ending.notes[cadence.steps_down] - last_note).abs())
   }
 }
 
@@ -137,7 +154,10 @@ fn Draft.lead_to(edit self, run: [Pitch], min_size: Int, request: Request, edit 
 // Makes one try at adding the plant, and returns whether that worked.
 fn Draft.try_plant(edit self, plant: Plant, request: Request, edit rng: Rng) -> Bool {
   figure = draw_figure(plant, @notes[@notes.size - 1], request, edit rng) else return false
-  timing = figure.timing(request)
+  var timing = figure.timing(request)
+
+  // The melody's last note is always set to fill its bar, so no run may include it.
+  if plant == :cadence and edit timing is some(fixed) { _ = fixed.lengths.pop() }
   gap_size = @draw_gap_size(timing, request, edit rng)
   if not @lead_to(figure.notes, gap_size, request, edit rng) { return false }
   start = @notes.size - figure.notes.size

@@ -384,7 +384,48 @@ test "a range that can't hold the cadence is refused for that, whatever else it 
   expect compose(Request { ..five_notes, low, high }, 1) fails :no_room_for_cadence
 }
 
-test "a cadence that could be taken for an echo is refused" {
-  falling = Request { ..lesson, motif: [32, 31, 30, 29, 28], has_cadence: true }
-  expect compose(falling, 1) fails :cadence_looks_alike
+const rising = Request { ..lesson, motif: [28, 29, 30, 31, 32], has_cadence: true }
+const falling = Request { ..rising, motif: [32, 31, 30, 29, 28] }
+const ends_long = Rhythm { lengths: [:quarter, :quarter, :quarter, :quarter, :whole] }
+
+test "a cadence that's an echo is the last of the stated number" (
+  extra_echoes: Few,
+  near_miss_count: Few,
+  seed: u64,
+) {
+  request = Request {
+    ..each(
+      rising,
+      Request { ..rising, meter: :two_four },
+      Request { ..rising, learned: [:backward], low: 0, high: 69 },  // Only in the motif's octave.
+      Request { ..falling, high: 39 },                               // Only an octave higher.
+      Request { ..rising, learned: [:upside_down], rhythm: ends_long },
+      Request { ..rising, rhythm: ends_long.mirrored(:four_four) },
+      Request { ..rising, rhythm: ends_long, high: 39 },  // Only where it isn't backward.
+    ),
+    echo_count: 1 + extra_echoes,
+    near_miss_count,
+  }
+
+  made = compose(request, seed)
+  expect_fair(made, request)
+  expect made.echo_starts.last() == made.notes.size - 5
+}
+
+test "a cadence that's an echo takes its disguise's turn" (extra_echoes: Few, seed: u64) {
+  request = Request { ..falling, high: 39, echo_count: 1 + extra_echoes }
+  made = compose(request, seed)
+  higher = made.echo_starts.count(start => pupil_names(made.run_at(start), request).has(:higher))
+  expect higher == request.echo_count.ceil_div(3)
+}
+
+test "a cadence that could be taken for an echo, but can't be one, is refused" {
+  request = each(
+    falling,                         // Unchanged.
+    Request { ..falling, low: 21 },  // Unchanged, or lower.
+    Request { ..rising, learned: [:higher] },
+    Request { ..rising, motif: [29, 30, 31, 32, 33], learned: [:backward] },
+    Request { ..rising, rhythm: ends_long },  // Backward, it ends on a quarter.
+  )
+  expect compose(request, 1) fails :cadence_looks_alike
 }

@@ -21,7 +21,7 @@ fn explain(refusal: Refusal, request: Request) -> Text {
     :no_room(disguise) => "the range {range} has no room for the disguise \"{disguise.label}\": widen it, or name only the other disguises"
     :too_cramped => "found no melody in the range {range} without accidental copies: widen it"
     :no_room_for_cadence => "the range {range} has no room for --cadence, which walks down five notes to the home note of {request.scale.name()}: widen it"
-    :cadence_looks_alike => "--cadence would end the melody with the motif's own shape: change the motif, or leave out --cadence"
+    :cadence_looks_alike => "--cadence would end the melody with the motif's own shape, which can't be an echo here: change the motif, the disguises, the range or any rhythm, or leave out --cadence"
   }
 }
 

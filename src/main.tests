@@ -183,7 +183,7 @@ const refusals: List<(Text, Text)> = [
   ),
   (
     "G4 F4 E4 D4 C4 --cadence --key k.svg",
-    "--cadence would end the melody with the motif's own shape: change the motif, or leave out --cadence",
+    "--cadence would end the melody with the motif's own shape, which can't be an echo here: change the motif, the disguises, the range or any rhythm, or leave out --cadence",
   ),
 ]
 
