@@ -197,6 +197,8 @@ fn Draft.plant(edit self, plant: Plant, previous: Plant?, request: Request, edit
 }
 
 fn draw_draft(request: Request, edit rng: Rng) -> Draft {
+  claim if fails { fails Refusal.too_cramped }
+
   var draft = Draft { notes: [home_near(request.motif[0], request)], can_start_line: [true] }
   plants = deal(request, edit rng)
   for at, plant in plants { draft.plant(plant, plants.get(at - 1), request, edit rng) }
@@ -207,6 +209,8 @@ fn draw_draft(request: Request, edit rng: Rng) -> Draft {
 pub fn compose(request: Request, seed: u64, drafts: Int = max_drafts) -> Puzzle {
   require not request.learned.is_empty()
   claim if succeeds { result.request == request }
+  claim (fails Refusal.no_room_for_cadence)
+    == (request.has_cadence and not cadence.has_room(request.low, request.high, request.scale))
 
   if request.has_cadence and cadence.within(request.low, request.high, request.scale).is_empty() {
     fail Refusal.no_room_for_cadence

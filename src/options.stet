@@ -155,6 +155,12 @@ pub fn Options.request(self) -> Request {
       and every at in 0..timing.lengths.size { not rhythm.crosses(timing, at, result.meter) }
   }
 
+  // A cadence is never dropped or made up, and the default range has room for it.
+  claim if succeeds { result.has_cadence == @cadence }
+  claim if succeeds and @cadence and @range is none {
+    cadence.has_room(result.low, result.high, result.scale)
+  }
+
   typed = @notes.join(" ").replace(",", " ").words().list().map(word => parse_note(word))
   tune = Motif.of(typed.map(note => note.pitch)) else fail Mistake {
     message: "a motif has five or six notes, such as C4 D4 E4 G4 D4, but this has {typed.size}",
