@@ -34,6 +34,16 @@ A higher or upside-down echo then has the motif's lengths, and begins on the sam
 
 Without `--rhythm`, the motif is just pitches, and each echo gets a rhythm of its own.
 
+## Walking down to home
+
+    out/echoes C4 D4 E4 G4 D4 --cadence > puzzle.svg
+
+With `--cadence`, the melody ends on sol, fa, mi, re, do: five notes down the scale to its home note, which is G F E D C in C major. They get easy rhythms, the last fills its bar, and the pages don't label them.
+
+If the default range can't hold them, it grows at one end by the fewest steps, downward in a tie. The foot of the page shows the range that was used. A `--range` that can't hold them is refused.
+
+If the motif is itself five notes of a scale, the ending has its shape. For `C4 D4 E4 F4 G4` it's an upside-down echo, so it's the last of the stated number, and the key brackets it. Where it can't be an echo, the request is refused. That happens if the class hasn't learned the disguise, if the ending would be an unchanged or lower copy, as for `G4 F4 E4 D4 C4`, or if `--rhythm` would keep its last note from filling a bar.
+
 ## How sure it is
 
 The proofs are about the notes, their lengths and the key's marks. They stop before those become ink or sound, and they don't say that a melody is found, or that the program can't panic.
@@ -45,6 +55,7 @@ The proofs are about the notes, their lengths and the key's marks. They stop bef
 - The key has one mark for each echo, whose label names each learned disguise that fits it. It has one for each listed near miss, which points to its wrong note and says backward if its rhythm is mirrored, and no others. Each echo's mark is handed to the code that draws it, and none is for the worksheet. That it then shows over the right notes, with the right number and no other disguise's name, is only tested, as is drawing the near misses.
 - The counts and the disguises of the request are those in the options. The default range holds the motif, and is at least an octave.
 - The request has a rhythm just if `--rhythm` is given. It has a length for each note, begins inside a bar and has no note across a bar line. `--first-beat` alone is refused. That the lengths and the beat are the ones typed, and that every other rhythm is accepted, are only tested.
+- The request has a cadence just if `--cadence` is given, and then the default range has room for it. A range is refused as having no room for it just when that's true. The code that widens a range adds the fewest steps, downward in a tie. That the page's range is the default one, widened by that code, is only tested.
 - No melody is begun with a count outside its limits, and no file is saved until a puzzle has been made. That every count within the limits is accepted, and the refusal's message and exit code, are only tested.
 
 **Checked on every run,** before anything is written. It's proved that no puzzle gets past the check unless:
@@ -55,11 +66,13 @@ The proofs are about the notes, their lengths and the key's marks. They stop bef
 - There are at least two notes between any two echoes or listed near misses, so none overlap and none is listed twice.
 - The gaps are singable: no move is wider than a third, except within an echo or a listed near miss.
 - With a rhythm, each echo and listed near miss has the motif's lengths and place in the bar, mirrored if the key calls that echo backward.
+- With `--cadence`, the last five notes go down by step to the home note, and the last is a bar long. Which note is a scale's home is only tested.
 
 **Only tested:**
 - That a melody is found. For every motif in a range of two or three notes, with one disguise and the default counts, a model says whether it has to be refused. With several disguises, only examples are tried there. In wider ranges, generated motifs are tried, and ones with wide leaps whose shape overlaps itself.
 - That every rhythm can be set in lines, with easy notes in between and no more crowding than without a rhythm, and that nine seeds in ten fit A4 for the two tunes above.
 - That the disguises take turns, that each echo and near miss stays on one line, and that the melody begins and ends at home.
+- That a melody with a cadence is found, and what happens when the ending has the motif's shape.
 - Reading the command line, including the notes, the range, the scale, the meter and the rhythm.
 - That every page has the warning and the seed that makes it again, and that only the key has the note on near misses that come by chance.
 - That a seed gives the same pages and sound as in earlier versions, for a few requests, and that two of the longest melodies fit in a WAV file.
