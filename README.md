@@ -46,35 +46,39 @@ If the motif is itself five notes of a scale, the ending has its shape. For `C4 
 
 ## How sure it is
 
-The proofs are about the notes, their lengths and the key's marks. They stop before those become ink or sound, and they don't say that a melody is found, or that the program can't panic.
+The proofs are about the notes, their lengths and the key's marks. They stop before those become ink or sound, and they don't say that a melody is found, or that the program can't panic. They also cover one stage at a time: reading the options, making the puzzle and marking the key. That the command passes each stage's work on unchanged is only tested.
 
 **Proved:**
-- Every bar of the melody has the right number of beats, and the bars have a place for each note. With a rhythm, that's because each line is checked on every run.
-- The code that recognizes an echo agrees with the definition of each disguise, in steps on the staff.
-- The list of a disguise's copies has every one that fits the range, and no other.
-- The key has one mark for each echo, whose label names each learned disguise that fits it. It has one for each listed near miss, which points to its wrong note and says backward if its rhythm is mirrored, and no others. Each echo's mark is handed to the code that draws it, and none is for the worksheet. That it then shows over the right notes, with the right number and no other disguise's name, is only tested, as is drawing the near misses.
-- The counts and the disguises of the request are those in the options. The default range holds the motif, and is at least an octave.
-- The request has a rhythm just if `--rhythm` is given. It has a length for each note, begins inside a bar and has no note across a bar line. `--first-beat` alone is refused. That the lengths and the beat are the ones typed, and that every other rhythm is accepted, are only tested.
-- The request has a cadence just if `--cadence` is given, and then the default range has room for it. A range is refused as having no room for it just when that's true. The code that widens a range adds the fewest steps, downward in a tie. That the page's range is the default one, widened by that code, is only tested.
-- No melody is begun with a count outside its limits, and no file is saved until a puzzle has been made. That every count within the limits is accepted, and the refusal's message and exit code, are only tested.
+- Every bar of the melody has the right number of beats, and every note has a place in a bar. With a rhythm, that's because each line is checked on every run.
+- A run of notes is recognized as an echo just when it fits a learned disguise, in steps on the staff.
+- The search for a disguise's copies finds every one that fits the range, and no other.
+- The key has one mark for each echo and each planted near miss, and no others. Every echo's mark reaches the code that draws it, and the worksheet draws no marks.
+- An echo's label names each learned disguise that fits it. A near miss's mark points to its wrong note, and says backward if its rhythm is mirrored. That the labels have the right numbers, and never name a wrong disguise, is only tested.
+- The counts and the disguises are the ones that you gave. There's a rhythm only if you gave `--rhythm`, a cadence only if you gave `--cadence`, and neither is dropped.
+- A rhythm that's accepted has a length for each note, begins inside a bar and has no note across a bar line. `--first-beat` alone is refused.
+- The default range is worked out to hold the motif, and to be at least an octave. Widening it for a cadence adds the fewest steps, downward in a tie. That the puzzle then gets exactly that range is only tested.
+- With `--cadence`, the default range always has room for the ending, and a `--range` is refused as having no room for it just when that's true.
+- No melody is begun with a count outside its limits, and no file is saved until a puzzle has been made.
 
-**Checked on every run,** before anything is written. It's proved that no puzzle gets past the check unless:
+**Checked on every run,** before anything is written. It's proved that a puzzle passes the check only if all of these hold:
 - The melody has exactly the stated number of echoes. Disguises that make identical notes count as one.
 - No other run of notes has the motif's shape, at any height, either way up or in either direction.
 - Every note is in the range.
-- It lists as many near misses as were asked for, and each differs from an echo by one note.
-- There are at least two notes between any two echoes or listed near misses, so none overlap and none is listed twice.
-- The gaps are singable: no move is wider than a third, except within an echo or a listed near miss.
-- With a rhythm, each echo and listed near miss has the motif's lengths and place in the bar, mirrored if the key calls that echo backward.
-- With `--cadence`, the last five notes go down by step to the home note, and the last is a bar long. Which note is a scale's home is only tested.
+- It has as many planted near misses as were asked for, and each differs from an echo by one note.
+- There are at least two notes between any two echoes or planted near misses, so none overlap and none is counted twice.
+- The gaps are singable: no move is wider than a third, except within an echo or a planted near miss.
+- With a rhythm, each echo and planted near miss has the motif's lengths and place in the bar, mirrored if the key calls it backward.
+- With `--cadence`, the last five notes go down by step to the home note, and the last is a bar long.
 
 **Only tested:**
 - That a melody is found. For every motif in a range of two or three notes, with one disguise and the default counts, a model says whether it has to be refused. With several disguises, only examples are tried there. In wider ranges, generated motifs are tried, and ones with wide leaps whose shape overlaps itself.
 - That every rhythm can be set in lines, with easy notes in between and no more crowding than without a rhythm, and that nine seeds in ten fit A4 for the two tunes above.
 - That the disguises take turns, that each echo and near miss stays on one line, and that the melody begins and ends at home.
 - That a melody with a cadence is found, and what happens when the ending has the motif's shape.
-- Reading the command line, including the notes, the range, the scale, the meter and the rhythm.
+- That the notes, the range, the scale, the meter, the rhythm and its first beat are the ones that you typed.
+- Which note is a scale's home. Everything that's proved or checked about the cadence relies on that.
+- That every valid count and rhythm is accepted, and each refusal's message and exit code.
 - That every page has the warning and the seed that makes it again, and that only the key has the note on near misses that come by chance.
 - That a seed gives the same pages and sound as in earlier versions, for a few requests, and that two of the longest melodies fit in a WAV file.
-- Saving the files, and that no output replaces another or runs into it.
-- The drawing and the sound. test/solve.py reads the finished pages from the shapes of their ink: the clef, the key signature, each note's pitch and length, the beams and bar lines, and the key's brackets, labels and rings. It solves the worksheet, and compares the key and the sound with that. It doesn't measure letters, apart from estimates at the foot of the key and under a motif that has a rhythm, so elsewhere it wouldn't notice words that run into each other. It needs Python 3.10 or later.
+- Saving the files: that the worksheet, the key and the sound each go where you asked, and that no output replaces another or runs into it.
+- The drawing and the sound, including that every mark shows over the right notes. test/solve.py reads the finished pages from the shapes of their ink: the clef, the key signature, each note's pitch and length, the beams and bar lines, and the key's brackets, labels and rings. It solves the worksheet, and compares the key and the sound with that. It doesn't measure letters, apart from estimates at the foot of the key and under a motif that has a rhythm, so elsewhere it wouldn't notice words that run into each other. It needs Python 3.10 or later.
