@@ -1,9 +1,7 @@
 # Notes
 
 ## Open questions about the spec
-- What should `--cadence` do for a motif that is itself five notes of a scale, up or down? The ending then has the motif's shape, so it can't go uncounted and unlabeled without breaking rules 1 to 3. For now the rules win:
-  - If the ending can be an echo, it's the last of the stated number, and the key brackets it like any other. So it is for `C4 D4 E4 F4 G4`, upside down. With `--rhythm` it has an echo's rhythm (rule 11), whose last note has to fill its bar.
-  - If it can't in any octave of the range, the request is refused, naming `--cadence`. So it is for `G4 F4 E4 D4 C4`, whose ending would be an unchanged copy. The default range doesn't grow to avoid that.
+None.
 
 ## Rules that must always hold
 1. The melody has exactly as many echoes as the page says, measured in steps on the staff.
@@ -39,6 +37,9 @@
 - The staff has a key signature and no other accidentals. So the motif and the range's ends have to be spelled as in one major or natural minor scale, and `A4 G#4 A4 B4 C5` is refused.
 - The melody begins and ends on the scale's home note, if the range has one. Each line ends on a note that fills its bar.
 - With `--cadence`, the ending is in the octave whose home note is nearest to the end of the last hidden copy, and at least two notes come between them. It has easy rhythms and no label, unless it's an echo.
+- If the motif is itself five notes of a scale, up or down, the ending has the motif's shape, and rules 1 to 3 apply to it:
+  - If it can be an echo, it's the last of the stated number, and the key brackets it like any other. With `--rhythm` it has an echo's rhythm (rule 11), whose last note has to fill its bar.
+  - If it can't in any octave of the range, the request is refused, naming `--cadence`. The default range doesn't grow to avoid that.
 - The clef is bass if the middle of the range is below middle C, and otherwise treble.
 - The page is A4, which holds about eight echoes and near misses in 3/4, and twelve in 4/4. With a rhythm, that depends on its lengths. A longer melody makes one longer page, and never a second sheet.
 - The sound is the motif, in its rhythm or else in quarter notes, a rest and then the melody, at 90 beats a minute.
