@@ -71,6 +71,17 @@ test "both pages warn of the near misses that are planted by default" with scena
   })
 }
 
+test "both pages say that an echo's moves keep their sizes" with scenarios {
+  with_tool(() => {
+    // Notes 4 to 8 are A4 G4 F4 E4 F4, which goes the opposite way at each move but is no echo.
+    (worksheet, key) = saved_pages("{tune} --seed 1")
+    for svg in [worksheet, key] {
+      expect svg.contains(">Same moves, same sizes, from a higher note.<")
+      expect svg.contains(">Opposite moves, same sizes, from any note.<")
+    }
+  })
+}
+
 test "the options reach the page" with scenarios {
   with_tool(() => {
     (svg, key) = saved_pages(
