@@ -110,3 +110,37 @@ test "with a rhythm, an eighth has room for its flag under any signature" (
     for at in 1..line.xs.size { expect line.xs[at] - line.xs[at - 1] >= 22 }
   }
 }
+
+// Whether the run is what these words of the legend describe, to a pupil who knows nothing else.
+fn fits_phrase(phrase: Str, run: [Pitch], tune: Motif) -> Bool {
+  moves = List.filled_by(tune.size - 1, i => (run[i + 1] - run[i], tune[i + 1] - tune[i]))
+  match phrase {
+    "Same moves" | "The same ups and downs" => moves.all(((a, b)) => a.sign() == b.sign())
+    "Opposite moves" | "Ups go down and downs go up" => moves.all(((a, b)) => a.sign() == -b.sign())
+    "same sizes" => moves.all(((a, b)) => a.abs() == b.abs())
+    "from a higher note" => run[0] > tune[0]
+    "from any note" => true
+    "The very same notes" => run.sorted() == tune.sorted()
+    "from last to first" => run.reversed() == tune
+    else => panic("the pupil can't read \"{phrase}\"")
+  }
+}
+
+type Singable = Pitch where 28 <= it <= 32
+
+test "a pupil who trusts the legend finds every echo, and nothing else" (
+  notes: [Singable; 6],
+  has_six: Bool,
+  seed: u64,
+) {
+  tune: Motif = notes[..if has_six { 6 } else { 5 }].map(note => Pitch(note))
+  made = compose.compose(Request { ..lesson, motif: tune, learned: Disguise.all }, seed)
+  for disguise in Disguise.all {
+    phrases = explanation(disguise).trim_suffix(".").split_text(", ").list()
+    for start in 0..=made.notes.size - tune.size {
+      run = made.run_at(start)
+      expect phrases.all(phrase => fits_phrase(phrase, run, tune))
+        == made.request.disguises_of(run).has(disguise)
+    }
+  }
+}
