@@ -5,7 +5,7 @@ None.
 
 ## Rules that must always hold
 1. The melody has exactly as many echoes as the page says, measured in steps on the staff.
-2. Nothing else in the melody could be taken for an echo.
+2. Nothing else in the melody could be taken for an echo, or fits the legend's words for one.
 3. The key brackets every echo and names its disguise. Disguises that make identical notes count as one echo.
 4. Every bar has the right number of beats.
 5. Every note stays in the chosen range.
@@ -13,9 +13,9 @@ None.
 7. The notes between the hidden copies are singable: none is more than a third from its neighbors.
 8. Every page warns of near misses, and its foot has the seed that makes it again.
 9. A count over its limit of 100 is refused, and nothing is written.
-10. Within the limits, the same options and seed give the same melody, marks and sound as they did in earlier versions. Without `--rhythm`, they give the same pages too.
+10. Within the limits, the same options and seed give the same melody, marks and sound as they did in earlier versions. Their pages change only as the owner asks.
 11. With a rhythm, every echo and planted near miss has the motif's lengths and its place in the bar, mirrored if it's backward.
-12. With `--cadence`, the melody ends by walking down five notes to home, on both pages and in the sound. Without it, the same options and seed give the same pages and sound as before there was such an option.
+12. With `--cadence`, the melody ends by walking down five notes to home, on both pages and in the sound. Without it, the same options and seed give the same melody, marks and sound as before there was such an option.
 
 ## Other rules
 - An upside-down echo may start on any note. A backward echo keeps the motif's own notes.

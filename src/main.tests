@@ -36,17 +36,17 @@ test "the seed on either page makes both pages again" with scenarios {
 
 test "a seed gives the pages and the sound that it always has" with scenarios {
   (arguments, checksums) = each(
-    ("{tune} --seed 7", [1_411_315_416, 835_118_263, 2_353_707_056]),
-    ("E4 F#4 G4 B4 A4 F#4 --meter 3/4 --seed 4", [3_253_083_172, 2_688_745_800, 1_362_654_402]),
+    ("{tune} --seed 7", [3_411_988_328, 3_453_352_786, 2_353_707_056]),
+    ("E4 F#4 G4 B4 A4 F#4 --meter 3/4 --seed 4", [1_309_662_428, 934_821_293, 1_362_654_402]),
     (
       "C3 D3 E3 F3 G3 --meter 2/4 --near-misses 6 --seed 3",
-      [1_259_666_579, 2_790_011_193, 2_681_668_867],
+      [1_768_584_933, 2_250_090_726, 2_681_668_867],
     ),
-    ("{london_bridge} --seed 1", [3_848_314_637, 2_329_049_613, 2_120_177_320]),
-    ("{birthday} --seed 2", [2_798_267_429, 2_854_140_153, 2_394_898_099]),
+    ("{london_bridge} --seed 1", [628_266_044, 2_369_292_508, 2_120_177_320]),
+    ("{birthday} --seed 2", [3_708_565_526, 3_513_456_557, 2_394_898_099]),
     (
       "C4 D4 E4 F4 G4 --rhythm 'e e e e h' --upside-down --backward --seed 3",
-      [2_763_189_579, 744_014_564, 2_387_068_181],
+      [513_300_460, 1_091_007_334, 2_387_068_181],
     ),
   )
   with_tool(() => {

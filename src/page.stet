@@ -19,8 +19,8 @@ const max_between_lines = 84
 const legend_row_height = 40
 
 table explanation(disguise: Disguise) -> Str {
-  :higher      => "The same ups and downs, from a higher note."
-  :upside_down => "Ups go down and downs go up, from any note."
+  :higher      => "Same moves, same sizes, from a higher note."
+  :upside_down => "Opposite moves, same sizes, from any note."
   :backward    => "The very same notes, from last to first."
 }
 

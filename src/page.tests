@@ -74,7 +74,7 @@ test "each sketch in the legend shows its own disguise, and no other" {
 test "a row of the legend has its disguise's name, words and sketch" {
   (disguise, name, words) = each(
     (Disguise.higher, "higher", "from a higher note"),
-    (Disguise.upside_down, "upside down", "Ups go down and downs go up"),
+    (Disguise.upside_down, "upside down", "Opposite moves, same sizes"),
     (Disguise.backward, "backward", "from last to first"),
   )
   row = draw_legend_row(disguise).text()
@@ -115,8 +115,8 @@ test "with a rhythm, an eighth has room for its flag under any signature" (
 fn fits_phrase(phrase: Str, run: [Pitch], tune: Motif) -> Bool {
   moves = List.filled_by(tune.size - 1, i => (run[i + 1] - run[i], tune[i + 1] - tune[i]))
   match phrase {
-    "Same moves" | "The same ups and downs" => moves.all(((a, b)) => a.sign() == b.sign())
-    "Opposite moves" | "Ups go down and downs go up" => moves.all(((a, b)) => a.sign() == -b.sign())
+    "Same moves" => moves.all(((a, b)) => a.sign() == b.sign())
+    "Opposite moves" => moves.all(((a, b)) => a.sign() == -b.sign())
     "same sizes" => moves.all(((a, b)) => a.abs() == b.abs())
     "from a higher note" => run[0] > tune[0]
     "from any note" => true
