@@ -3,6 +3,7 @@ import markup
 import ./glyphs
 import ./key
 import ./motif { Disguise }
+import ./options { Options }
 import ./puzzle { Puzzle, Request }
 import ./staff { Line, Staff }
 
@@ -35,6 +36,14 @@ table sketch(disguise: Disguise) -> [Int; 4] {
 
 fn staff_for(request: Request) -> Staff {
   Staff { clef: staff.clef_for(request.low, request.high), scale: request.scale }
+}
+
+// A class may read only one clef.
+pub proof fn cadence_never_changes_clef(given: Options) {
+  claim if Options { ..given, cadence: true }.request() returns with_cadence
+      and Options { ..given, cadence: false }.request() returns without {
+    staff_for(with_cadence).clef == staff_for(without).clef
+  }
 }
 
 // How wide the bars of any line can be without being squeezed.
