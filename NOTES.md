@@ -16,6 +16,7 @@ None.
 10. Within the limits, the same options and seed give the same melody, marks and sound as they did in earlier versions. Their pages change only as the owner asks.
 11. With a rhythm, every echo and planted near miss has the motif's lengths and its place in the bar, mirrored if it's backward.
 12. With `--cadence`, the melody ends by walking down five notes to home, on both pages and in the sound. Without it, the same options and seed give the same melody, marks and sound as before there was such an option.
+13. `--cadence` never changes the clef.
 
 ## Other rules
 - An upside-down echo may start on any note. A backward echo keeps the motif's own notes.
@@ -40,7 +41,6 @@ None.
 - If the motif is itself five notes of a scale, up or down, the ending has the motif's shape, and rules 1 to 3 apply to it:
   - If it can be an echo, it's the last of the stated number, and the key brackets it like any other. With `--rhythm` it has an echo's rhythm (rule 11), whose last note has to fill its bar.
   - If it can't in any octave of the range, the request is refused, naming `--cadence`. The default range doesn't grow to avoid that.
-- The clef is bass if the middle of the range is below middle C, and otherwise treble.
 - The page is A4, which holds about eight echoes and near misses in 3/4, and twelve in 4/4. With a rhythm, that depends on its lengths. A longer melody makes one longer page, and never a second sheet.
 - The sound is the motif, in its rhythm or else in quarter notes, a rest and then the melody, at 90 beats a minute.
 - The worksheet is written first, then the key, then the sound. If one fails, the earlier ones stay.

@@ -11,6 +11,8 @@ Build it with `stet release -o out/echoes`. Then:
 
 C4 is middle C. Name the disguises that the class has learned with `--higher`, `--upside-down` and `--backward`, or name none to get all three. Each run makes a new puzzle. To get one again, or its key, give the same options with the `--seed` from the foot of its page. `--help` lists the options and their defaults.
 
+The range decides the clef: bass if its middle is below middle C, and otherwise treble. So for a class that doesn't read the bass clef, give a higher `--range`, as in `G3 C4 C4 C4 G3 D4 --range G3-G4`.
+
 A near miss is a copy with one wrong note. `--near-misses` counts those that are planted, which the key marks. More may come by chance, even with 0, and the key doesn't mark those. So every page warns of near misses.
 
 `--echoes` takes 1 to 100, and `--near-misses` takes 0 to 100, each regardless of the other.
@@ -40,7 +42,7 @@ Without `--rhythm`, the motif is just pitches, and each echo gets a rhythm of it
 
 With `--cadence`, the melody ends on sol, fa, mi, re, do: five notes down the scale to its home note, which is G F E D C in C major. They get easy rhythms, the last fills its bar, and the pages don't label them.
 
-If the default range can't hold them, it grows at one end by the fewest steps, downward in a tie. The foot of the page shows the range that was used. A `--range` that can't hold them is refused.
+If the default range can't hold them, it grows at one end by the fewest steps, downward in a tie. The foot of the page shows the range that was used, but the clef follows the range as it was before it grew. A `--range` that can't hold them is refused.
 
 If the motif is itself five notes of a scale, the ending has its shape. For `C4 D4 E4 F4 G4` it's an upside-down echo, so it's the last of the stated number, and the key brackets it. Where it can't be an echo, the request is refused. That happens if the class hasn't learned the disguise, if the ending would be an unchanged or lower copy, as for `G4 F4 E4 D4 C4`, or if `--rhythm` would keep its last note from filling a bar.
 
@@ -58,6 +60,7 @@ The proofs are about the notes, their lengths and the key's marks. They stop bef
 - A rhythm that's accepted has a length for each note, begins inside a bar and has no note across a bar line. `--first-beat` alone is refused.
 - The default range is worked out to hold the motif, and to be at least an octave. Widening it for a cadence adds the fewest steps, downward in a tie. That the puzzle then gets exactly that range is only tested.
 - With `--cadence`, the default range always has room for the ending, and a `--range` is refused as having no room for it just when that's true.
+- Adding `--cadence` to any options, or taking it away, never changes which clef is chosen. That it's the right one for the range is only tested.
 - No melody is begun with a count outside its limits, and no file is saved until a puzzle has been made.
 
 **Checked on every run,** before anything is written. It's proved that a puzzle passes the check only if all of these hold:

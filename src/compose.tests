@@ -11,6 +11,7 @@ const lesson = Request {
   near_miss_count: 3,
   low: 26,
   high: 35,
+  clef: :treble,
   scale: Scale { signature: 0 },
   meter: :four_four,
 }
@@ -138,6 +139,7 @@ test "any motif with room above it makes a fair puzzle" (
     near_miss_count,
     low: max(bottom - 2, 0),
     high: min(top + 2, pitch.highest),
+    clef: :treble,
     scale,
     meter,
   }
@@ -333,6 +335,7 @@ test "any other motif makes a fair puzzle that walks down to home" (
     near_miss_count,
     low: max((tune.min() else panic("a motif has notes")) - 11, 0),
     high: min((tune.max() else panic("a motif has notes")) + 11, pitch.highest),
+    clef: :treble,
     scale,
     meter,
     has_cadence: true,

@@ -8,6 +8,7 @@ const rising = Request {
   near_miss_count: 0,
   low: 0,
   high: 69,
+  clef: :treble,
   scale: Scale { signature: 0 },
   meter: :four_four,
 }

@@ -11,6 +11,7 @@ test "numbers the echoes in order, and gives identical disguises one bracket" {
     near_miss_count: 1,
     low: 8,
     high: 16,
+    clef: :treble,
     scale: Scale { signature: 0 },
     meter: :four_four,
   }
@@ -46,6 +47,7 @@ test "a near miss is labeled backward just if it has the mirrored rhythm" (seed:
     near_miss_count: 4,
     low: 10,
     high: 14,
+    clef: :treble,
     scale: Scale { signature: 0 },
     meter: :four_four,
     rhythm: Rhythm { lengths: [:eighth, :eighth, :eighth, :eighth, :half] },

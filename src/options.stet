@@ -6,11 +6,14 @@ import ./pitch { Pitch, Spelling }
 import ./puzzle { EchoCount, NearMissCount, Request }
 import ./rhythm { Length, Meter, Rhythm }
 import ./scale { Scale }
+import ./staff { Clef }
 
 // Hides a motif of five or six notes, such as C4 D4 E4 G4 D4, in a melody, and prints the puzzle
 // as an SVG page. If you name no disguise, it uses all three. A near miss is a copy that has one
 // wrong note. To give the motif a rhythm that every echo keeps, as in Happy Birthday, write:
 // G4 G4 A4 G4 C5 B4 --rhythm e,e,q,q,q,h --meter 3/4 --first-beat 3
+// The clef is bass if the middle of the range is below middle C, so a higher --range gets the
+// treble clef. Growing the default range for --cadence never changes the clef.
 pub data Options {
   notes: List<Text>,  // the motif, where C4 is middle C, as in C4, F#4 or Bb3
   higher: Bool,  // hide copies that are moved higher
@@ -104,6 +107,13 @@ fn default_range(tune: Motif) -> (Pitch, Pitch) {
   (low, min(max(top + 3, low + pitch.steps_per_octave), pitch.highest))
 }
 
+// The clef is chosen before the range grows, so that a cadence never changes it.
+fn default_range_and_clef(tune: Motif, scale: Scale, has_cadence: Bool) -> (Pitch, Pitch, Clef) {
+  (bottom, top) = default_range(tune)
+  (low, high) = if has_cadence { cadence.make_room(bottom, top, scale) } else { (bottom, top) }
+  (low, high, staff.clef_for(bottom, top))
+}
+
 // The staff shows no accidentals, so a typed note that isn't in the scale would be changed.
 fn choose_scale(name: Text?, notes: [Spelling]) -> Scale {
   if name is not some(text) {
@@ -169,11 +179,10 @@ pub fn Options.request(self) -> Request {
   ends: List<Spelling> = if @range is some(text) { parse_range(text) } else { [] }
   named = Disguise.all.filter(disguise => @names(disguise))
   chosen_scale = choose_scale(@scale, typed + ends)
-  (low, high) = if ends is [first, last] {
-    (first.pitch, last.pitch)
+  (low, high, clef) = if ends is [first, last] {
+    (first.pitch, last.pitch, staff.clef_for(first.pitch, last.pitch))
   } else {
-    (bottom, top) = default_range(tune)
-    if @cadence { cadence.make_room(bottom, top, chosen_scale) } else { (bottom, top) }
+    default_range_and_clef(tune, chosen_scale, @cadence)
   }
 
   meter = rhythm.parse_meter(@meter)
@@ -185,6 +194,7 @@ pub fn Options.request(self) -> Request {
     near_miss_count: @near_misses,
     low,
     high,
+    clef,
     scale: chosen_scale,
     meter,
     rhythm: @motif_rhythm(tune, meter),

@@ -34,9 +34,7 @@ table sketch(disguise: Disguise) -> [Int; 4] {
   :backward    => [1, -3, -7, 7]
 }
 
-fn staff_for(request: Request) -> Staff {
-  Staff { clef: staff.clef_for(request.low, request.high), scale: request.scale }
-}
+fn staff_for(request: Request) -> Staff { Staff { clef: request.clef, scale: request.scale } }
 
 // A class may read only one clef.
 pub proof fn cadence_never_changes_clef(given: Options) {

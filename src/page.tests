@@ -11,6 +11,7 @@ const lesson = Request {
   near_miss_count: 3,
   low: 26,
   high: 35,
+  clef: :treble,
   scale: Scale { signature: 0 },
   meter: :four_four,
 }

@@ -5,6 +5,7 @@ import ./motif { Disguise, Motif }
 import ./pitch { Pitch }
 import ./rhythm { Length, Meter, Phrase, Rhythm }
 import ./scale { Scale }
+import ./staff { Clef }
 
 pub const max_count = 100
 
@@ -19,6 +20,7 @@ pub data Request {
   near_miss_count: NearMissCount,
   low: Pitch,
   high: Pitch,
+  clef: Clef,
   scale: Scale,
   meter: Meter,
   rhythm: Rhythm? = none,  // The motif's, if it has one.

@@ -5,6 +5,7 @@ const lesson = Request {
   near_miss_count: 0,
   low: 8,
   high: 16,
+  clef: :treble,
   scale: Scale { signature: 0 },
   meter: :four_four,
 }

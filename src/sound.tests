@@ -36,6 +36,7 @@ test "the opening motif has its rhythm, and then the usual rest" {
     near_miss_count: 0,
     low: 26,
     high: 35,
+    clef: :treble,
     scale: Scale { signature: 0 },
     meter: :four_four,
     rhythm: Rhythm { lengths: [:quarter, :dotted_quarter, :eighth, :half, :whole], offset: 6 },

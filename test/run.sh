@@ -10,6 +10,7 @@ grep -q -e '--rhythm LENGTHS .*q (quarter)' help
 grep -q -e '--first-beat N .*beat' help
 grep -q -e '--rhythm e,e,q,q,q,h --meter 3/4 --first-beat 3' help
 grep -q -e '--cadence .*walking down five notes to home' help
+grep -q 'clef is bass if the middle of the range is below middle C, so a higher --range' help
 
 "$PROGRAM" C4 D4 E4 G4 D4 --seed 7 > printed.svg
 "$PROGRAM" "C4 D4 E4 G4 D4" --seed 7 --out saved.svg
