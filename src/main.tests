@@ -34,6 +34,23 @@ test "the seed on either page makes both pages again" with scenarios {
   })
 }
 
+// Returns the line to type from the foot of a page, whether or not it wraps.
+fn line_at_foot(svg: Str) -> Text {
+  (_, some(rest)) = svg.cut_text("<text class=\"again\"") else panic("the foot has no line to type")
+  (inside, _) = rest.cut_text("</text>")
+  inside.split('<').map(piece => copy (piece.cut('>').1 else "")).join("")
+}
+
+test "a key that's made with an option forgotten has another foot than the worksheet"
+    with scenarios {
+  with_tool(() => {
+    (worksheet, key) = saved_pages("{tune} --near-misses 2 --seed 1")
+    (_, wrong_key) = saved_pages("{tune} --seed 1")
+    expect line_at_foot(wrong_key) != line_at_foot(worksheet)
+    expect saved_pages(line_at_foot(worksheet)).1 == key
+  })
+}
+
 test "a seed gives the pages and the sound that it always has" with scenarios {
   (arguments, checksums) = each(
     ("{tune} --seed 7", [3_411_988_328, 3_453_352_786, 2_353_707_056]),
