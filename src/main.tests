@@ -1,6 +1,9 @@
 // These tests run the real main on a simulated machine.
 import crc
 import server/scenarios { CommandResult, read_file, read_file_bytes, run_command, write_file }
+import ./pitch { Pitch }
+import ./rhythm { Length, Meter, Rhythm }
+import ./scale { Scale }
 
 const tune = "C4 D4 E4 G4 D4"
 const warning = "Beware of near misses, which have one wrong note."
@@ -48,6 +51,76 @@ test "a key that's made with an option forgotten has another foot than the works
     (_, wrong_key) = saved_pages("{tune} --seed 1")
     expect line_at_foot(wrong_key) != line_at_foot(worksheet)
     expect saved_pages(line_at_foot(worksheet)).1 == key
+  })
+}
+
+// Near middle C, so that either clef may come up.
+type Singable = Pitch where 25 <= it <= 30
+type Few = Int where 0 <= it <= 5
+
+// What a teacher might type. Any option may be left out.
+data Lesson {
+  notes: [Singable; 6],
+  has_six: Bool,
+  disguises: (Bool, Bool, Bool),
+  extra_echoes: Few?,
+  near_misses: Few?,
+  beyond_motif: (Few, Few)?,
+  scale: Scale,
+  names_scale: Bool,
+  meter: Meter?,
+  rhythm: ([Length; 6], Few)?,
+  has_cadence: Bool,
+  seed: u64?,
+}
+
+fn Lesson.arguments(self) -> Text {
+  notes = @notes[..if @has_six { 6 } else { 5 }]
+  var typed = notes.map(note => @scale.spell(note).text()).join(" ")
+  if @disguises.0 { typed.add(" --higher") }
+  if @disguises.1 { typed.add(" --upside-down") }
+  if @disguises.2 { typed.add(" --backward") }
+  if @extra_echoes is some(more) { typed.add(" --echoes {1 + 3 * more}") }
+  if @near_misses is some(count) { typed.add(" --near-misses {count}") }
+  if @beyond_motif is some((below, above)) {
+    typed.add(" --range {@scale.spell(25 - below).text()}-{@scale.spell(31 + above).text()}")
+  }
+
+  if @names_scale {
+    typed.add(" --scale {@scale.name().replace(" minor", "m").trim_suffix(" major")}")
+  }
+
+  if @meter is some(given) { typed.add(" --meter {given.text()}") }
+  if @rhythm is some((lengths, beats_in)) {
+    meter = @meter else Meter.four_four
+    var timing = Rhythm { lengths: [], offset: 2 * (beats_in % meter.beats) }
+    for length in lengths[..notes.size] {
+      fits = timing.end_offset(meter) + length.eighths <= meter.bar_eighths()
+      timing.lengths.push(if fits { length } else { :eighth })
+    }
+
+    typed.add(" --rhythm '{timing.lengths.map(length => length.text).join(" ")}'")
+    typed.add(" --first-beat {1 + timing.offset / 2}")
+  }
+
+  if @has_cadence { typed.add(" --cadence") }
+  if @seed is some(seed) { typed.add(" --seed {seed}") }
+  typed
+}
+
+// A lesson may only be refused for its cadence, which needs room and mustn't look like the motif.
+fn is_refused(arguments: Str) -> Bool {
+  ended = run_command(arguments)
+  expect ended.exit_code == 0 or (ended.exit_code == 2 and ended.stderr.contains("--cadence"))
+  ended.exit_code != 0
+}
+
+test "the line at the foot of either page makes both again" (lesson: Lesson) with scenarios {
+  with_tool(() => {
+    if is_refused(lesson.arguments()) { return }
+    pages = saved_pages(lesson.arguments())
+    expect line_at_foot(pages.1) == line_at_foot(pages.0)
+    expect saved_pages(line_at_foot(pages.0)) == pages
   })
 }
 

@@ -3,6 +3,7 @@
 that. It runs in an empty folder."""
 import math
 import os
+import pathlib
 import struct
 import subprocess
 import wave
@@ -125,10 +126,22 @@ def span(words):
 def check_warnings(page, key):
     assert all(any(WARNING in words for words in sheet.words) for sheet in (page, key))
     assert not any(CHANCE_NOTE in words for words in page.words)
-    settings, note = key.foot
+    settings, _, note = key.foot
     assert note.text == CHANCE_NOTE
     assert span(settings)[1] < span(note)[0], "the note runs into the seed"
     assert span(note)[1] <= key.lines[-1].right, "the note runs into the margin"
+
+
+def check_line(page, key, has_sound):
+    """Types the foot's line at a shell, which has to make the same files again."""
+    _, line = page.foot
+    assert key.foot[1].text == line.text
+    files = {"--out": "page.svg", "--key": "key.svg"} | ({"--sound": "tune.wav"} if has_sound else {})
+    assert not any(word in line.text for pair in files.items() for word in pair)
+    outputs = " ".join(f"{option} again-{name}" for option, name in files.items())
+    subprocess.run(f'"$PROGRAM" {line.text} {outputs}', shell=True, check=True)
+    for name in files.values():
+        assert pathlib.Path(f"again-{name}").read_bytes() == pathlib.Path(name).read_bytes()
 
 
 def check_motif_rhythm(staff, beats, bars, beat):
@@ -189,6 +202,7 @@ def check(typed, low, high, clef, beats, count, learned, *options, near_misses=3
     check_key(key, motif, learned, answers, near_misses)
     if rhythms:
         check_copies(key, beats, *rhythms)
+    check_line(page, key, "--sound" in options)
     check_warnings(page, key)
     return page
 
