@@ -11,7 +11,7 @@ None.
 5. Every note stays in the chosen range.
 6. A near miss differs from an echo by exactly one note. There are at least two notes between any two echoes or near misses that the key marks.
 7. The notes between the hidden copies are singable: none is more than a third from its neighbors.
-8. Every page warns of near misses, and its foot has the seed that makes it again.
+8. Every page warns of near misses, and the line at its foot makes the same worksheet, key and sound again.
 9. A count over its limit of 100 is refused, and nothing is written.
 10. Within the limits, the same options and seed give the same melody, marks and sound as they did in earlier versions. Their pages change only as the owner asks.
 11. With a rhythm, every echo and planted near miss has the motif's lengths and its place in the bar, mirrored if it's backward.
@@ -42,6 +42,7 @@ None.
   - If it can be an echo, it's the last of the stated number, and the key brackets it like any other. With `--rhythm` it has an echo's rhythm (rule 11), whose last note has to fill its bar.
   - If it can't in any octave of the range, the request is refused, naming `--cadence`. The default range doesn't grow to avoid that.
 - The page is A4, which holds about eight echoes and near misses in 3/4, and twelve in 4/4. With a rhythm, that depends on its lengths. A longer melody makes one longer page, and never a second sheet.
+- The line at the foot always gives the counts, the scale and the meter. It leaves out the disguises if the class has learned all three, and the range if the default gives the same range and clef. It wraps between options, onto two rows at most, and never makes the page longer.
 - The sound is the motif, in its rhythm or else in quarter notes, a rest and then the melody, at 90 beats a minute.
 - The worksheet is written first, then the key, then the sound. If one fails, the earlier ones stay.
 - No two of them may go to the same file or pipe, and a printed worksheet counts. That's refused before anything is written, or if the file is new, as soon as one of them has been saved there. They may share a terminal or /dev/null.

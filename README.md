@@ -9,7 +9,11 @@ Build it with `stet release -o out/echoes`. Then:
     out/echoes E4 F#4 G4 B4 A4 F#4 --higher --backward --echoes 4 --near-misses 2 \
       --range D4-G5 --scale Em --meter 3/4 --seed 4 --out puzzle.svg --key key.svg
 
-C4 is middle C. Name the disguises that the class has learned with `--higher`, `--upside-down` and `--backward`, or name none to get all three. Each run makes a new puzzle. To get one again, or its key, give the same options with the `--seed` from the foot of its page. `--help` lists the options and their defaults.
+C4 is middle C. Name the disguises that the class has learned with `--higher`, `--upside-down` and `--backward`, or name none to get all three. Each run makes a new puzzle. `--help` lists the options and their defaults.
+
+To get a puzzle again, or its key, type the line from the foot of its page after the command's name, and add the files that you want. If it takes two rows, type them as one line. A key belongs to a worksheet if they have the same line.
+
+    out/echoes C4 D4 E4 G4 D4 --echoes 5 --near-misses 2 --scale C --meter 4/4 --seed 1 --key key.svg > puzzle.svg
 
 The range decides the clef: bass if its middle is below middle C, and otherwise treble. So for a class that doesn't read the bass clef, give a higher `--range`, as in `G3 C4 C4 C4 G3 D4 --range G3-G4`.
 
@@ -81,7 +85,8 @@ The proofs are about the notes, their lengths and the key's marks. They stop bef
 - That the notes, the range, the scale, the meter, the rhythm and its first beat are the ones that you typed.
 - Which note is a scale's home. Everything that's proved or checked about the cadence relies on that.
 - That every valid count and rhythm is accepted, and each refusal's message and exit code.
-- That every page has the warning and the seed that makes it again, and that only the key has the note on near misses that come by chance.
+- That the line at the foot makes the same pages and sound again.
+- That every page has the warning and the seed, that the legend's words fit just the echoes, and that only the key has the note on near misses that come by chance.
 - That a seed gives the same pages and sound as in earlier versions, for a few requests, and that two of the longest melodies fit in a WAV file.
 - Saving the files: that the worksheet, the key and the sound each go where you asked, and that no output replaces another or runs into it.
 - The drawing and the sound, including that every mark shows over the right notes. test/solve.py reads the finished pages from the shapes of their ink: the clef, the key signature, each note's pitch and length, the beams and bar lines, and the key's brackets, labels and rings. It solves the worksheet, and compares the key and the sound with that. It doesn't measure letters, apart from estimates at the foot of the key and under a motif that has a rhythm, so elsewhere it wouldn't notice words that run into each other. It needs Python 3.10 or later.

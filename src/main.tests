@@ -54,6 +54,19 @@ test "a key that's made with an option forgotten has another foot than the works
   })
 }
 
+test "the foot's line is the motif, the options and the seed, however they were typed"
+    with scenarios {
+  longest = "C#4 D#4 E#4 G#4 F#4 D#4 --echoes 3 --near-misses 1 --range A#3-D#5 --scale A#m --meter 3/4 --rhythm q,q.,e,q,q,h --first-beat 3 --cadence --seed 18446744073709551615"
+  (arguments, line) = each(
+    (
+      "--seed=01 c4,d4 e4,g4,d4",
+      "{tune} --echoes 5 --near-misses 3 --scale C --meter 4/4 --seed 1",
+    ),
+    ("{longest} --higher --upside-down --backward --sound t.wav", copy longest),
+  )
+  with_tool(() => { expect line_at_foot(saved_pages(arguments).0) == line })
+}
+
 // Near middle C, so that either clef may come up.
 type Singable = Pitch where 25 <= it <= 30
 type Few = Int where 0 <= it <= 5
@@ -86,10 +99,7 @@ fn Lesson.arguments(self) -> Text {
     typed.add(" --range {@scale.spell(25 - below).text()}-{@scale.spell(31 + above).text()}")
   }
 
-  if @names_scale {
-    typed.add(" --scale {@scale.name().replace(" minor", "m").trim_suffix(" major")}")
-  }
-
+  if @names_scale { typed.add(" --scale {@scale.short_name()}") }
   if @meter is some(given) { typed.add(" --meter {given.text()}") }
   if @rhythm is some((lengths, beats_in)) {
     meter = @meter else Meter.four_four
@@ -126,17 +136,17 @@ test "the line at the foot of either page makes both again" (lesson: Lesson) wit
 
 test "a seed gives the pages and the sound that it always has" with scenarios {
   (arguments, checksums) = each(
-    ("{tune} --seed 7", [3_411_988_328, 3_453_352_786, 2_353_707_056]),
-    ("E4 F#4 G4 B4 A4 F#4 --meter 3/4 --seed 4", [1_309_662_428, 934_821_293, 1_362_654_402]),
+    ("{tune} --seed 7", [451_009_035, 4_237_357_145, 2_353_707_056]),
+    ("E4 F#4 G4 B4 A4 F#4 --meter 3/4 --seed 4", [1_551_278_754, 1_311_288_587, 1_362_654_402]),
     (
       "C3 D3 E3 F3 G3 --meter 2/4 --near-misses 6 --seed 3",
-      [1_768_584_933, 2_250_090_726, 2_681_668_867],
+      [4_154_775_143, 85_436_344, 2_681_668_867],
     ),
-    ("{london_bridge} --seed 1", [628_266_044, 2_369_292_508, 2_120_177_320]),
-    ("{birthday} --seed 2", [3_708_565_526, 3_513_456_557, 2_394_898_099]),
+    ("{london_bridge} --seed 1", [3_898_303_188, 2_461_116_640, 2_120_177_320]),
+    ("{birthday} --seed 2", [830_193_761, 3_341_890_225, 2_394_898_099]),
     (
       "C4 D4 E4 F4 G4 --rhythm 'e e e e h' --upside-down --backward --seed 3",
-      [513_300_460, 1_091_007_334, 2_387_068_181],
+      [391_889_292, 143_476_169, 2_387_068_181],
     ),
   )
   with_tool(() => {

@@ -28,7 +28,7 @@ pub data Options {
   first_beat: Text?,  // with --rhythm, the beat of the bar that the motif begins on (1 by default)
   // end by walking down five notes to home (sol fa mi re do): the default range grows to fit them
   cadence: Bool,
-  seed: u64?,        // make the same puzzle again, by the number at the foot of its page
+  seed: u64?,        // make the same puzzle again, with the other options from the foot of its page
   out: cli.File?,    // save the puzzle here, and don't print it
   key: cli.File?,    // also save the answer key, as SVG
   sound: cli.File?,  // also save the motif and the melody, as WAV
@@ -200,4 +200,33 @@ pub fn Options.request(self) -> Request {
     rhythm: @motif_rhythm(tune, meter),
     has_cadence: @cadence,
   }
+}
+
+// Returns what to type to get this request and seed again: the motif, and then each option with its
+// value. None of it needs quotes in a shell.
+pub fn arguments_for(request: Request, seed: u64) -> List<Text> {
+  var parts: List<Text> = [request.motif.map(note => request.scale.spell(note).text()).join(" ")]
+  if request.learned != Disguise.all {
+    parts.append(request.learned.map(disguise => "--{disguise.name.replace("_", "-")}"))
+  }
+
+  parts.push("--echoes {request.echo_count}")
+  parts.push("--near-misses {request.near_miss_count}")
+
+  // A default range is left out, since typing one that grew for a cadence could change the clef.
+  if (request.low, request.high, request.clef)
+      != default_range_and_clef(request.motif, request.scale, request.has_cadence) {
+    parts.push("--range {request.range_text()}")
+  }
+
+  parts.push("--scale {request.scale.short_name()}")
+  parts.push("--meter {request.meter.text()}")
+  if request.rhythm is some(timing) {
+    parts.push("--rhythm {timing.lengths.map(length => length.text).join(",")}")
+    parts.push("--first-beat {1 + timing.offset / rhythm.eighths_per_beat}")
+  }
+
+  if request.has_cadence { parts.push("--cadence") }
+  parts.push("--seed {seed}")
+  parts
 }

@@ -46,6 +46,12 @@ pub fn Scale.tonic(self) -> Letter {
   Letter.all[(4 * fifths).floor_mod(pitch.steps_per_octave)]  // A fifth is four steps.
 }
 
+// As `parse` reads it, such as F#m.
+pub fn Scale.short_name(self) -> Text {
+  mode = if @is_minor { "m" } else { "" }
+  "{@tonic().text}{@accidental(@tonic()).sign}{mode}"
+}
+
 pub fn Scale.name(self) -> Text {
   mode = if @is_minor { "minor" } else { "major" }
   "{@tonic().text}{@accidental(@tonic()).sign} {mode}"

@@ -12,6 +12,11 @@ expect spelled("am") == "A minor: C4 D4 E4 F4 G4 A4 B4"
 expect spelled("F#m") == "F# minor: C#4 D4 E4 F#4 G#4 A4 B4"
 expect spelled("Cb") == "Cb major: Cb4 Db4 Eb4 Fb4 Gb4 Ab4 Bb4"
 
+test "every scale is read back from its short name" {
+  scale = Scale { signature: each(-7..=7), is_minor: each(false, true) }
+  expect parse(scale.short_name()) == scale
+}
+
 test "a scale needs a key signature" {
   expect parse(each("", "H", "G#", "Dbm", "C4", "Cmm")) is none
 }

@@ -84,7 +84,7 @@ def outlines_of(tag, element):
         case "rect":
             size = at("width", "height")
             return [[at("x", "y") + corner for corner in (0, size.real, size, size.imag * 1j)]]
-        case "text":  # Letters aren't measured. A text is the point that it's anchored to.
+        case "text" | "tspan":  # Letters aren't measured. A text is the point that it's anchored to.
             return [[at("x", "y")]]
     raise ValueError(f"can't read <{tag}>")
 
@@ -138,13 +138,14 @@ def read(path):
         if element.get("class") in ("motif", "line"):
             staves.append(shapes := [])
         tag = element.tag.removeprefix("{http://www.w3.org/2000/svg}")
-        if tag in ("svg", "g"):
+        is_in_rows = tag == "text" and not element.text  # Each of its tspans has its own place.
+        if tag in ("svg", "g") or is_in_rows:
             for child in element:
                 visit(child, style, rotation, origin, shapes)
         else:
             outlines = [[origin + rotation * point for point in outline]
                         for outline in outlines_of(tag, element)]
-            text = "".join(element.itertext()) if tag == "text" else None
+            text = "".join(element.itertext()) if tag in ("text", "tspan") else None
             shapes.append(Shape(outlines, style, text))
 
     root = xml.parse(path).getroot()

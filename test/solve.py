@@ -126,7 +126,7 @@ def span(words):
 def check_warnings(page, key):
     assert all(any(WARNING in words for words in sheet.words) for sheet in (page, key))
     assert not any(CHANCE_NOTE in words for words in page.words)
-    settings, _, note = key.foot
+    settings, *_, note = key.foot
     assert note.text == CHANCE_NOTE
     assert span(settings)[1] < span(note)[0], "the note runs into the seed"
     assert span(note)[1] <= key.lines[-1].right, "the note runs into the margin"
@@ -134,12 +134,17 @@ def check_warnings(page, key):
 
 def check_line(page, key, has_sound):
     """Types the foot's line at a shell, which has to make the same files again."""
-    _, line = page.foot
-    assert key.foot[1].text == line.text
+    _, *rows = page.foot
+    line = "".join(row.text for row in rows)
+    assert "".join(row.text for row in key.foot[1:-1]) == line
+    for above, row in zip(key.foot, key.foot[1:-1]):
+        assert row.y - above.y > float(row.style["font-size"]) >= 12, "a row is crowded or too small"
+        assert span(row)[1] <= key.lines[-1].right, "the line runs into the margin"
+
     files = {"--out": "page.svg", "--key": "key.svg"} | ({"--sound": "tune.wav"} if has_sound else {})
-    assert not any(word in line.text for pair in files.items() for word in pair)
+    assert not any(word in line for pair in files.items() for word in pair)
     outputs = " ".join(f"{option} again-{name}" for option, name in files.items())
-    subprocess.run(f'"$PROGRAM" {line.text} {outputs}', shell=True, check=True)
+    subprocess.run(f'"$PROGRAM" {line} {outputs}', shell=True, check=True)
     for name in files.values():
         assert pathlib.Path(f"again-{name}").read_bytes() == pathlib.Path(name).read_bytes()
 
@@ -244,8 +249,8 @@ def check_cadence(ending, typed, low, high, beats, seed, *options, count=5, clef
     page = check(typed, low, high, clef, beats, count, ALL, "--cadence", "--seed", str(seed),
                  *options, **settings)
     assert [note.name for note in page.melody[-5:]] == ending.split()
-    assert not any("cadence" in open(name, encoding="utf-8").read().lower()
-                   for name in ("page.svg", "key.svg"))
+    for name in "page.svg", "key.svg":  # The ending has no label. Only the line to type names it.
+        assert "cadence" not in open(name, encoding="utf-8").read().replace(" --cadence", "", 1).lower()
     return page
 
 
@@ -279,6 +284,9 @@ for number in range(10):
 check("C4 D4 E4 G4 D4", "A3", "C5", "treble", 4, 5, ALL, "--seed", "1", near_misses=0)
 check("C#4 D#4 E#4 G#4 D#4", "A#3", "C#5", "treble", 3, 12, ALL,  # The widest foot.
       "--scale", "A#m", "--seed", str(2 ** 64 - 1))
+check("C#4 D#4 E#4 G#4 F#4 D#4", "A#3", "D#5", "treble", 3, 100, ALL[1:],  # The longest line to type.
+      "--scale", "A#m", "--cadence", "--seed", str(2 ** 64 - 1), near_misses=100,
+      rhythms=[("q | q. q. | q. q. | q.", 3), ("q. | q. q. | q. q. | q", 2.5)])
 check_signatures()
 check_sound("G4 F#4 D4 E4 B4", "D4", "E5", "treble", 3)
 check_sound("Eb3 Fb3 Ab3 Cb4 Bb3", "Cb3", "Eb4", "bass", 4)  # Cb4 sounds as B3.
