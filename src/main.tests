@@ -215,6 +215,20 @@ test "with the rhythm of a usual tune, nine seeds in ten fit A4" with scenarios 
   })
 }
 
+const long_page =
+  "C4 F4 E4 F4 A4 G4 --scale F --rhythm q,q.,e,q,q,q. --first-beat 4 --cadence --seed 3"
+
+fn length_notice(millimeters: Int) -> Text {
+  "echoes: the page is {millimeters} mm long, which is longer than A4: print it to PDF and fit that to the paper, or ask for fewer echoes or near misses\n"
+}
+
+test "says once that the pages are longer than A4" with scenarios {
+  with_tool(() => {
+    expect run_command("{long_page} --out p.svg --key k.svg")
+      == CommandResult { stderr: length_notice(333) }
+  })
+}
+
 test "takes any rhythm that stays within its bars, with commas or spaces" with scenarios {
   with_tool(() => {
     _ = saved_pages("{tune} C4 --rhythm w,w,w,w,w,w")
