@@ -11,10 +11,27 @@ const chance_note = "Near misses that came about by chance are not marked."
 
 fn with_tool(scene: fn()) { scenarios.run(main, autostart: false, scene) }
 
-// Returns the worksheet and the key, from a run that has to succeed and print nothing.
+// Returns how long a page is in mm. It has to tell a browser to print it at that size.
+fn length_of(svg: Str) -> Int {
+  length =
+    svg.split_text(" height=\"").get(1)?.cut('m').0.to_int() else panic("the page has no length")
+  expect svg.contains("<style>@page \{ size: 210mm {length}mm; margin: 0 }</style>")
+  length
+}
+
+// All that a teacher has to be told about this worksheet.
+fn notices_for(worksheet: Str) -> Text {
+  if length_of(worksheet) > 297 { length_notice(length_of(worksheet)) } else { "" }
+}
+
+// Returns the worksheet and the key, from a run that has to succeed and print only its notices.
 fn saved_pages(arguments: Str) -> (Text, Text) {
-  expect run_command("{arguments} --out p.svg --key k.svg") == CommandResult {}
-  (read_file("p.svg") else panic("no worksheet"), read_file("k.svg") else panic("no key"))
+  ended = run_command("{arguments} --out p.svg --key k.svg")
+  expect ended.exit_code == 0 and ended.stdout == ""
+  worksheet = read_file("p.svg") else panic("no worksheet")
+  key = read_file("k.svg") else panic("no key")
+  expect ended.stderr == notices_for(worksheet) and length_of(key) == length_of(worksheet)
+  (worksheet, key)
 }
 
 test "prints a puzzle, or saves the same one" with scenarios {
@@ -226,6 +243,22 @@ test "says once that the pages are longer than A4" with scenarios {
   with_tool(() => {
     expect run_command("{long_page} --out p.svg --key k.svg")
       == CommandResult { stderr: length_notice(333) }
+  })
+}
+
+test "any page that's written has its notices, even if the key then can't be saved" (lesson: Lesson)
+    with scenarios {
+  with_tool(() => {
+    arguments = lesson.arguments()
+    if is_refused(arguments) { return }
+    printed = run_command(arguments)
+    expect printed.exit_code == 0 and printed.stderr == notices_for(printed.stdout)
+
+    unsaved = "echoes: \"missing/a.svg\": no such file or folder\n"
+    partly = run_command("{arguments} --key missing/a.svg")
+    expect partly.exit_code == 1 and partly.stderr == notices_for(partly.stdout) + unsaved
+    expect run_command("{arguments} --out missing/a.svg")
+      == CommandResult { exit_code: 1, stderr: unsaved }
   })
 }
 

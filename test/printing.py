@@ -40,3 +40,8 @@ def check(arguments):
 
 assert check("C4 F4 E4 F4 A4 G4 --scale F --rhythm q,q.,e,q,q,q. --first-beat 4 --cadence --seed 3") == 333
 assert check("C4 D4 E4 G4 D4 --seed 1") == 297
+
+# Millimeters aren't whole pixels or points, so rounding could spill some lengths onto a second page.
+lengths = {check(f"C4 D4 E4 G5 D4 --meter 3/4 --echoes {count} --seed {count}") for count in (4, 7, 12, 30)}
+assert len(lengths) == 4
+assert check("C4 D4 E4 G4 D4 C4 --rhythm w,w,w,w,w,w --echoes 100 --near-misses 100 --seed 1") > 5000
