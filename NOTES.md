@@ -1,7 +1,7 @@
 # Notes
 
 ## Open questions about the spec
-None.
+- What should happen to a page that's over 23,119 mm long? Chromium can't make a PDF of that size, and fails. `C0 C0 C0 D0 B9 B9 --upside-down --range C0-B9 --echoes 100 --near-misses 100` makes one. For now it gives its true size and is reported like any long page, since it would be unreadable if it were fitted to a sheet.
 
 ## Rules that must always hold
 1. The melody has exactly as many echoes as the page says, measured in steps on the staff.
@@ -45,4 +45,5 @@ None.
 - The line at the foot always gives the counts, the scale and the meter. It leaves out the disguises if the class has learned all three, and the range if the default gives the same range and clef. It wraps between options, onto two rows at most, and never makes the page longer.
 - The sound is the motif, in its rhythm or else in quarter notes, a rest and then the melody, at 90 beats a minute.
 - The worksheet is written first, then the key, then the sound. If one fails, the earlier ones stay.
+- A notice on standard error comes as soon as the worksheet is written, even if the key or the sound then fails. A page is longer than A4 if it's 298 mm or more.
 - No two of them may go to the same file or pipe, and a printed worksheet counts. That's refused before anything is written, or if the file is new, as soon as one of them has been saved there. They may share a terminal or /dev/null.

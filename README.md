@@ -21,9 +21,21 @@ A near miss is a copy with one wrong note. `--near-misses` counts those that are
 
 `--echoes` takes 1 to 100, and `--near-misses` takes 0 to 100, each regardless of the other.
 
-A long melody makes one page that's longer than A4. Print that with "fit to page".
-
 It exits with 2 for a request that it can't meet, and with 1 for a file that it can't save.
+
+## Printing
+
+A page is A4, but a long melody makes one longer page. The command then gives its length on standard error, and still exits with 0. Fewer echoes or near misses make it shorter.
+
+To print a long page, or to print on other paper such as US Letter, don't send it straight from the browser to a printer, which may cut it across sheets:
+1. Open the SVG file in Chromium, choose Print, and then "Save as PDF". Leave the margins and the scale at their defaults. The PDF has one page, of the puzzle's own size.
+2. Print the PDF with "Fit to paper" or "Fit to page".
+
+This does the first step from a shell:
+
+    chromium --headless --print-to-pdf=puzzle.pdf puzzle.svg
+
+The longer the page, the smaller its notes come out. Chromium can't make a PDF of a page that's over 23 m long, which takes very many copies of a motif that leaps several octaves.
 
 ## Giving the motif a rhythm
 
@@ -88,5 +100,6 @@ The proofs are about the notes, their lengths and the key's marks. They stop bef
 - That the line at the foot makes the same pages and sound again.
 - That every page has the warning and the seed, that the legend's words fit just the echoes, and that only the key has the note on near misses that come by chance.
 - That a seed gives the same pages and sound as in earlier versions, for a few requests, and that two of the longest melodies fit in a WAV file.
+- That every page gives its own size, and that a long one is reported. test/printing.py prints pages of up to 6 m with Chromium, and is skipped if that isn't installed.
 - Saving the files: that the worksheet, the key and the sound each go where you asked, and that no output replaces another or runs into it.
 - The drawing and the sound, including that every mark shows over the right notes. test/solve.py reads the finished pages from the shapes of their ink: the clef, the key signature, each note's pitch and length, the beams and bar lines, and the key's brackets, labels and rings. It solves the worksheet, and compares the key and the sound with that. It doesn't measure letters, apart from estimates at the foot of the key and under a motif that has a rhythm, so elsewhere it wouldn't notice words that run into each other. It needs Python 3.10 or later.

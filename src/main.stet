@@ -25,6 +25,8 @@ fn explain(refusal: Refusal, request: Request) -> Text {
   }
 }
 
+fn notify(message: Str) { Log.line("echoes: {system.unquoted_line(message)}") }
+
 fn report(exit_code: u8, message: Str) -> u8 {
   io.report(exit_code, "echoes: {system.unquoted_line(message)}")
 }
@@ -70,9 +72,18 @@ fn write<E>(given: Options, path: Path?, fill: fn(fn([u8]) fails io.Error) fails
 }
 
 fn write_all(given: Options, made: Puzzle, seed: u64) {
-  write(given, given.out?.path(), add => add(page.worksheet(made, seed)))
+  worksheet = page.worksheet(made, seed)
+  write(given, given.out?.path(), add => add(worksheet.svg))
+
+  // This doesn't wait for the other files, since the worksheet stays even if they fail.
+  if worksheet.length > page.a4_length {
+    notify(
+      "the page is {worksheet.length} mm long, which is longer than A4: print it to PDF and fit that to the paper, or ask for fewer echoes or near misses"
+    )
+  }
+
   if given.key is some(file) {
-    write(given, file.path(), add => add(page.answer_key(made, seed)))
+    write(given, file.path(), add => add(page.answer_key(made, seed).svg))
   }
 
   if given.sound is some(file) { write(given, file.path(), add => sound.write_wav(made, add)) }

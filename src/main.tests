@@ -153,17 +153,17 @@ test "the line at the foot of either page makes both again" (lesson: Lesson) wit
 
 test "a seed gives the pages and the sound that it always has" with scenarios {
   (arguments, checksums) = each(
-    ("{tune} --seed 7", [451_009_035, 4_237_357_145, 2_353_707_056]),
-    ("E4 F#4 G4 B4 A4 F#4 --meter 3/4 --seed 4", [1_551_278_754, 1_311_288_587, 1_362_654_402]),
+    ("{tune} --seed 7", [876_708_221, 2_446_404_715, 2_353_707_056]),
+    ("E4 F#4 G4 B4 A4 F#4 --meter 3/4 --seed 4", [3_971_817_265, 3_589_269_885, 1_362_654_402]),
     (
       "C3 D3 E3 F3 G3 --meter 2/4 --near-misses 6 --seed 3",
-      [4_154_775_143, 85_436_344, 2_681_668_867],
+      [298_728_131, 2_322_943_781, 2_681_668_867],
     ),
-    ("{london_bridge} --seed 1", [3_898_303_188, 2_461_116_640, 2_120_177_320]),
-    ("{birthday} --seed 2", [830_193_761, 3_341_890_225, 2_394_898_099]),
+    ("{london_bridge} --seed 1", [16_410_196, 2_876_449_499, 2_120_177_320]),
+    ("{birthday} --seed 2", [665_286_910, 1_303_296_808, 2_394_898_099]),
     (
       "C4 D4 E4 F4 G4 --rhythm 'e e e e h' --upside-down --backward --seed 3",
-      [391_889_292, 143_476_169, 2_387_068_181],
+      [356_484_890, 3_878_474_267, 2_387_068_181],
     ),
   )
   with_tool(() => {

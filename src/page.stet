@@ -7,6 +7,11 @@ import ./options { Options }
 import ./puzzle { Puzzle, Request }
 import ./staff { Line, Staff }
 
+// A finished page, and how long it is in millimeters.
+pub data Page { svg: Text, length: Int }
+
+pub const a4_length = 297
+
 // The page is A4, at 30 units to 7 mm. It grows longer if the melody needs more room.
 const page_width = 900
 const min_page_height = 1273
@@ -188,14 +193,13 @@ fn draw_foot(request: Request, seed: u64, footnote: Str?, page_height: Int) -> H
     """
 }
 
-fn draw_page(request: Request, seed: u64, subtitle: Html, lines: [Line], footnote: Str?) -> Text {
+fn draw_page(request: Request, seed: u64, subtitle: Html, lines: [Line], footnote: Str?) -> Page {
   (motif_drawing, motif_height) = draw_motif(request)
   task_top = header_top + motif_height + 44
   melody_top = task_top + 30
   (melody, melody_height) = stack(lines, min_page_height - footer_height - melody_top)
   height = max(melody_top + melody_height + footer_height, min_page_height)
-  svg: Html = """
-    <svg xmlns="http://www.w3.org/2000/svg" width="210mm" height="{height * 7 / 30}mm" viewBox="0 0 {page_width} {height}" font-family="Helvetica, Arial, Liberation Sans, sans-serif" font-size="15">
+  drawing: Html = """
     <rect width="{page_width}" height="{height}" fill="#fff"/>
     <text x="{margin}" y="90" font-family="Georgia, Liberation Serif, serif" font-size="36" font-weight="bold">Find the Tune’s Echoes</text>
     {glyphs.at(page_width - margin, 90, subtitle)}
@@ -204,13 +208,21 @@ fn draw_page(request: Request, seed: u64, subtitle: Html, lines: [Line], footnot
     {glyphs.at(margin, task_top, draw_task(request))}
     {glyphs.at(margin, melody_top, melody)}
     {draw_foot(request, seed, footnote, height)}
+    """
+
+  // An Html can't have a style inside an svg, so the frame is plain text.
+  length = height * 7 / 30
+  svg = """
+    <svg xmlns="http://www.w3.org/2000/svg" width="210mm" height="{length}mm" viewBox="0 0 {page_width} {height}" font-family="Helvetica, Arial, Liberation Sans, sans-serif" font-size="15">
+    <style>@page \{ size: 210mm {length}mm; margin: 0 }</style>
+    {drawing.xml()}
     </svg>
     """
-  svg.xml() + "\n"
+  Page { svg: svg + "\n", length }
 }
 
 // The page for pupils.
-pub fn worksheet(made: Puzzle, seed: u64) -> Text {
+pub fn worksheet(made: Puzzle, seed: u64) -> Page {
   claim key.Mark.draw never called
 
   name: Html = `<text x="-250">Name</text><path d="M-202 2H0" stroke="#000"/>`
@@ -218,7 +230,7 @@ pub fn worksheet(made: Puzzle, seed: u64) -> Text {
 }
 
 // The same page for the teacher, with the answers marked.
-pub fn answer_key(made: Puzzle, seed: u64) -> Text {
+pub fn answer_key(made: Puzzle, seed: u64) -> Page {
   // No mark is lost on its way to the page, and no other is drawn.
   claim every start in made.echo_starts {
     any key.Mark.draw(mark, _, _, _, _) returned _ { key.names_echo(mark, start, made) }

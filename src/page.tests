@@ -18,14 +18,17 @@ const lesson = Request {
 
 test "the worksheet has every note and bar, and states the task" (seed: u64) {
   made = compose.compose(lesson, seed)
-  svg = worksheet(made, seed)
+  svg = worksheet(made, seed).svg
   expect svg.count("class='note ") == lesson.motif.size + made.notes.size
   expect svg.count("class='bar'") == made.phrases.sum(phrase => phrase.size)
   expect svg.contains(">5 echoes<") and svg.contains("seed {seed}<")
 }
 
 test "the worksheet names only the disguises that the class has learned" {
-  svg = worksheet(compose.compose(Request { ..lesson, echo_count: 1, near_miss_count: 0 }, 1), 1)
+  svg = worksheet(
+    compose.compose(Request { ..lesson, echo_count: 1, near_miss_count: 0 }, 1),
+    1,
+  ).svg
   expect svg.contains(">1 echo<") and svg.contains(">higher<") and svg.contains(">backward<")
   expect not svg.contains("upside down")
 }
@@ -43,21 +46,21 @@ test "every page warns of near misses, and only the key says that some aren't ma
   learned = Disguise.all.filter(disguise => disguise == first or others.has(disguise))
   request = Request { ..lesson, learned, echo_count: 1 + extra_echoes, near_miss_count, meter }
   made = compose.compose(request, seed)
-  pages = [worksheet(made, seed), answer_key(made, seed)]
+  pages = [worksheet(made, seed).svg, answer_key(made, seed).svg]
   expect pages.map(svg => svg.count("Beware of near misses, which have one wrong note.")) == [1, 1]
   expect pages.map(svg => svg.count("Near misses that came about by chance are not marked."))
     == [0, 1]
 }
 
 test "a usual puzzle fits on A4, and a long one makes the page longer" {
-  expect worksheet(compose.compose(lesson, 1), 1).contains("height=\"297mm\"")
-  expect not worksheet(compose.compose(Request { ..lesson, echo_count: 30 }, 1), 1)
+  expect worksheet(compose.compose(lesson, 1), 1).svg.contains("height=\"297mm\"")
+  expect not worksheet(compose.compose(Request { ..lesson, echo_count: 30 }, 1), 1).svg
     .contains("height=\"297mm\"")
 }
 
 test "the key has every mark and the seed, and the worksheet gives none away" (seed: u64) {
   made = compose.compose(lesson, seed)
-  (pupil, teacher) = (worksheet(made, seed), answer_key(made, seed))
+  (pupil, teacher) = (worksheet(made, seed).svg, answer_key(made, seed).svg)
   expect teacher.count("class=\"echo\"") == 5 and teacher.count("class=\"near-miss\"") == 3
   expect teacher.contains("seed {seed}<")
   expect not pupil.contains("class=\"echo\"") and not pupil.contains("class=\"near-miss\"")
@@ -93,7 +96,7 @@ const london_bridge = Request {
 
 test "with a rhythm, both pages draw the motif in it, and say that it's a clue" {
   made = compose.compose(london_bridge, 1)
-  svg = each(worksheet(made, 1), answer_key(made, 1))
+  svg = each(worksheet(made, 1).svg, answer_key(made, 1).svg)
   expect svg.contains(">The rhythm is a clue, but count steps on the staff to be sure. Beware of")
   expect not svg.contains("ignore the rhythm")
   (heading, _) = svg.cut_text("class='line'")

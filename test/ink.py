@@ -142,6 +142,8 @@ def read(path):
         if tag in ("svg", "g") or is_in_rows:
             for child in element:
                 visit(child, style, rotation, origin, shapes)
+        elif tag == "style":  # It may only size the paper.
+            assert re.fullmatch(r"@page { size: 210mm \d+mm; margin: 0 }", element.text)
         else:
             outlines = [[origin + rotation * point for point in outline]
                         for outline in outlines_of(tag, element)]
