@@ -293,6 +293,18 @@ test "with --cadence, both pages show the range that was used" with scenarios {
   })
 }
 
+fn scale_notice(name: Str) -> Text {
+  "echoes: --cadence walks down to the home note of {name}, the simplest major scale that fits: --scale chooses another\n"
+}
+
+test "names the scale that it chose for a cadence, but not one that was given" with scenarios {
+  with_tool(() => {
+    frere_jacques = "D4 E4 F#4 D4 D4 --cadence --seed 1 --out p.svg --key k.svg"
+    expect run_command(frere_jacques) == CommandResult { stderr: scale_notice("G major") }
+    expect run_command("{frere_jacques} --scale {each("D", "G")}") == CommandResult {}
+  })
+}
+
 const refusals: List<(Text, Text)> = [
   ("C4 D4 E4 G4", "a motif has five or six notes, such as C4 D4 E4 G4 D4, but this has 4"),
   ("{tune} C4 C4", "a motif has five or six notes, such as C4 D4 E4 G4 D4, but this has 7"),

@@ -316,6 +316,11 @@ check_cadence("G5 F5 E5 D5 C5", "G4 G4 A4 G4 C5 B4", "E4", "G5", 3, 4, rhythms=B
 check_cadence("G4 F4 E4 D4 C4", "B4 A4 G4 A4 B4 B4", "C4", "E5", 2, 5, is_default_range=True)
 check_cadence("G4 F4 E4 D4 C4", "C4 D4 E4 D4 D4", "C4", "G4", 4, 6, count=100, near_misses=100)
 
+# Five notes can't settle a key, so Frère Jacques only ends on D if it's told to.
+check_cadence("D4 C4 B3 A3 G3", "D4 E4 F#4 D4 D4", "G3", "B4", 4, 1, is_default_range=True)
+check_cadence("A4 G4 F#4 E4 D4", "D4 E4 F#4 D4 D4", "B3", "B4", 4, 1, "--scale", "D",
+              is_default_range=True)
+
 # A range that grows for the cadence, down or up, keeps its clef. One that's typed has its own.
 check_cadence("B3 A3 G3 F#3 E3", "B3 C4 D4 B3 B3", "E3", "G4", 4, 1, "--scale", "Em",
               is_default_range=True)
