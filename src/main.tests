@@ -19,9 +19,17 @@ fn length_of(svg: Str) -> Int {
   length
 }
 
-// All that a teacher has to be told about this worksheet.
-fn notices_for(worksheet: Str) -> Text {
-  if length_of(worksheet) > 297 { length_notice(length_of(worksheet)) } else { "" }
+// All that a teacher has to be told about the worksheet that these arguments made.
+fn notices_for(arguments: Str, worksheet: Str) -> Text {
+  var notices = ""
+  if arguments.contains("--cadence") and not arguments.contains("--scale") {
+    (_, some(scale_shown)) =
+      worksheet.cut_text(", range ").0.cut_last('>') else panic("the page has no scale")
+    notices.add(scale_notice(scale_shown))
+  }
+
+  if length_of(worksheet) > 297 { notices.add(length_notice(length_of(worksheet))) }
+  notices
 }
 
 // Returns the worksheet and the key, from a run that has to succeed and print only its notices.
@@ -30,7 +38,8 @@ fn saved_pages(arguments: Str) -> (Text, Text) {
   expect ended.exit_code == 0 and ended.stdout == ""
   worksheet = read_file("p.svg") else panic("no worksheet")
   key = read_file("k.svg") else panic("no key")
-  expect ended.stderr == notices_for(worksheet) and length_of(key) == length_of(worksheet)
+  expect ended.stderr == notices_for(arguments, worksheet)
+    and length_of(key) == length_of(worksheet)
   (worksheet, key)
 }
 
@@ -252,11 +261,12 @@ test "any page that's written has its notices, even if the key then can't be sav
     arguments = lesson.arguments()
     if is_refused(arguments) { return }
     printed = run_command(arguments)
-    expect printed.exit_code == 0 and printed.stderr == notices_for(printed.stdout)
+    expect printed.exit_code == 0 and printed.stderr == notices_for(arguments, printed.stdout)
 
     unsaved = "echoes: \"missing/a.svg\": no such file or folder\n"
     partly = run_command("{arguments} --key missing/a.svg")
-    expect partly.exit_code == 1 and partly.stderr == notices_for(partly.stdout) + unsaved
+    expect partly.exit_code == 1
+      and partly.stderr == notices_for(arguments, partly.stdout) + unsaved
     expect run_command("{arguments} --out missing/a.svg")
       == CommandResult { exit_code: 1, stderr: unsaved }
   })
