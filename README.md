@@ -58,7 +58,9 @@ Without `--rhythm`, the motif is just pitches, and each echo gets a rhythm of it
 
 With `--cadence`, the melody ends on sol, fa, mi, re, do: five notes down the scale to its home note, which is G F E D C in C major. They get easy rhythms, the last fills its bar, and the pages don't label them.
 
-If the default range can't hold them, it grows at one end by the fewest steps, downward in a tie. The foot of the page shows the range that was used, but the clef follows the range as it was before it grew. A `--range` that can't hold them is refused.
+Five or six notes can't settle a key. Without `--scale`, the program takes the simplest major scale that fits, which may not be the tune's own: Frère Jacques in D, `D4 E4 F#4 D4 D4`, ends on G unless you add `--scale D`. So with `--cadence` and without `--scale`, the command names the scale that it chose on standard error, and still exits with 0.
+
+If the default range can't hold the ending, it grows at one end by the fewest steps, downward in a tie. The foot of the page shows the range that was used, but the clef follows the range as it was before it grew. A `--range` that can't hold the ending is refused.
 
 If the motif is itself five notes of a scale, the ending has its shape. For `C4 D4 E4 F4 G4` it's an upside-down echo, so it's the last of the stated number, and the key brackets it. Where it can't be an echo, the request is refused. That happens if the class hasn't learned the disguise, if the ending would be an unchanged or lower copy, as for `G4 F4 E4 D4 C4`, or if `--rhythm` would keep its last note from filling a bar.
 
@@ -93,13 +95,13 @@ The proofs are about the notes, their lengths and the key's marks. They stop bef
 - That a melody is found. For every motif in a range of two or three notes, with one disguise and the default counts, a model says whether it has to be refused. With several disguises, only examples are tried there. In wider ranges, generated motifs are tried, and ones with wide leaps whose shape overlaps itself.
 - That every rhythm can be set in lines, with easy notes in between and no more crowding than without a rhythm, and that nine seeds in ten fit A4 for the two tunes above.
 - That the disguises take turns, that each echo and near miss stays on one line, and that the melody begins and ends at home.
-- That a melody with a cadence is found, and what happens when the ending has the motif's shape.
+- That a melody with a cadence is found, that a scale that was chosen for it is named, and what happens when the ending has the motif's shape.
 - That the notes, the range, the scale, the meter, the rhythm and its first beat are the ones that you typed.
 - Which note is a scale's home. Everything that's proved or checked about the cadence relies on that.
 - That every valid count and rhythm is accepted, and each refusal's message and exit code.
 - That the line at the foot makes the same pages and sound again.
 - That every page has the warning and the seed, that the legend's words fit just the echoes, and that only the key has the note on near misses that come by chance.
-- That a seed gives the same pages and sound as in earlier versions, for a few requests, and that two of the longest melodies fit in a WAV file.
+- That a seed gives the same melody, marks and sound as in earlier versions, and the pages that were last recorded, for a few requests, and that two of the longest melodies fit in a WAV file.
 - That every page gives its own size, and that a long one is reported. test/printing.py prints pages of up to 6 m with Chromium, and is skipped if that isn't installed.
 - Saving the files: that the worksheet, the key and the sound each go where you asked, and that no output replaces another or runs into it.
-- The drawing and the sound, including that every mark shows over the right notes. test/solve.py reads the finished pages from the shapes of their ink: the clef, the key signature, each note's pitch and length, the beams and bar lines, and the key's brackets, labels and rings. It solves the worksheet, and compares the key and the sound with that. It doesn't measure letters, apart from estimates at the foot of the key and under a motif that has a rhythm, so elsewhere it wouldn't notice words that run into each other. It needs Python 3.10 or later.
+- The drawing and the sound, including that every mark shows over the right notes. test/solve.py reads the finished pages from the shapes of their ink: the clef, the key signature, each note's pitch and length, the beams and bar lines, and the key's brackets, labels and rings. It solves the worksheet, and compares the key and the sound with that. It doesn't measure letters, apart from estimates at the foot of the key, including the line to type, and under a motif that has a rhythm, so elsewhere it wouldn't notice words that run into each other. It needs Python 3.10 or later.

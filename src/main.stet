@@ -4,7 +4,7 @@ import io
 import system
 import ./compose { Refusal }
 import ./options { Options }
-import ./page
+import ./page { Page }
 import ./puzzle { Puzzle, Request, max_count }
 import ./sound
 
@@ -25,8 +25,6 @@ fn explain(refusal: Refusal, request: Request) -> Text {
   }
 }
 
-fn notify(message: Str) { Log.line("echoes: {system.unquoted_line(message)}") }
-
 fn report(exit_code: u8, message: Str) -> u8 {
   io.report(exit_code, "echoes: {system.unquoted_line(message)}")
 }
@@ -40,6 +38,23 @@ fn report_usage(e: cli.Error) -> u8 {
   }
 
   report(request_error, "{e.name} must be {least} to {max_count} (see --help)")
+}
+
+fn notify(message: Str) { Log.line("echoes: {system.unquoted_line(message)}") }
+
+// Tells the teacher what could mislead a class about a worksheet that has been written.
+fn give_notices(given: Options, request: Request, worksheet: Page) {
+  if given.cadence and given.scale is none {
+    notify(
+      "--cadence walks down to the home note of {request.scale.name()}, the simplest major scale that fits: --scale chooses another"
+    )
+  }
+
+  if worksheet.length > page.a4_length {
+    notify(
+      "the page is {worksheet.length} mm long, which is longer than A4: print it to PDF and fit that to the paper, or ask for fewer echoes or near misses"
+    )
+  }
 }
 
 type SameFile { option: Text }
@@ -74,14 +89,7 @@ fn write<E>(given: Options, path: Path?, fill: fn(fn([u8]) fails io.Error) fails
 fn write_all(given: Options, made: Puzzle, seed: u64) {
   worksheet = page.worksheet(made, seed)
   write(given, given.out?.path(), add => add(worksheet.svg))
-
-  // This doesn't wait for the other files, since the worksheet stays even if they fail.
-  if worksheet.length > page.a4_length {
-    notify(
-      "the page is {worksheet.length} mm long, which is longer than A4: print it to PDF and fit that to the paper, or ask for fewer echoes or near misses"
-    )
-  }
-
+  give_notices(given, made.request, worksheet)  // Now, since a later file may fail.
   if given.key is some(file) {
     write(given, file.path(), add => add(page.answer_key(made, seed).svg))
   }
