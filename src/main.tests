@@ -90,7 +90,10 @@ test "the foot's line is the motif, the options and the seed, however they were 
     ),
     ("{longest} --higher --upside-down --backward --sound t.wav", copy longest),
   )
-  with_tool(() => { expect line_at_foot(saved_pages(arguments).0) == line })
+  with_tool(() => {
+    (worksheet, _) = saved_pages(arguments)
+    expect line_at_foot(worksheet) == line and length_of(worksheet) == 297
+  })
 }
 
 // Near middle C, so that either clef may come up.
