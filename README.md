@@ -35,7 +35,7 @@ This does the first step from a shell:
 
     chromium --headless --print-to-pdf=puzzle.pdf puzzle.svg
 
-The longer the page, the smaller its notes come out. Chromium can't make a PDF of a page that's over 23 m long, which takes very many copies of a motif that leaps several octaves.
+The longer the page, the smaller its notes come out. Chromium can't make a PDF of a page that's over 23,119 mm long, which takes very many copies of a motif that leaps several octaves. The command makes and reports such a page like any other long one.
 
 ## Giving the motif a rhythm
 
