@@ -201,16 +201,40 @@ test "a seed gives the melody that it always has" {
   ]
 }
 
-fn checksum(echo_count: Int, near_miss_count: Int, meter: Meter) -> u32 {
-  made = compose(Request { ..lesson, echo_count, near_miss_count, meter }, 2)
+fn checksum(request: Request) -> u32 {
+  made = compose(request, 2)
   lengths = made.phrases.flat_map(phrase => phrase).map(bar => bar.map(length => length.eighths))
   marks = key.marks(made).map(mark => (mark.start, mark.labels, mark.wrong_note else -1))
   crc.crc32(0, "{made.notes} {lengths} {marks}")
 }
 
 test "a seed gives the rhythm and the marks that it always has, for few copies or many" {
-  expect [checksum(1, 0, :two_four), checksum(5, 3, :three_four), checksum(100, 100, :four_four)]
-    == [1_663_735_262, 619_510_064, 3_010_971_681]
+  requests = [
+    Request { ..lesson, echo_count: 1, near_miss_count: 0, meter: :two_four },
+    Request { ..lesson, meter: :three_four },
+    Request { ..lesson, echo_count: 100, near_miss_count: 100 },
+  ]
+  expect requests.map(request => checksum(request)) == [1_663_735_262, 619_510_064, 3_010_971_681]
+}
+
+test "a seed gives the puzzle that it always has, with a cadence or after a dead end" {
+  dead_ends = Request {
+    ..three_notes,
+    motif: [29, 30, 30, 30, 30],
+    learned: [:upside_down],
+    echo_count: 40,
+  }
+
+  requests = [
+    Request { ..lesson, has_cadence: true },
+    rising,
+    Request { ..falling, high: 39 },
+    Request { ..rising, rhythm: ends_long, high: 39 },
+    dead_ends,
+    Request { ..dead_ends, rhythm: ends_long },
+  ]
+  expect requests.map(request => checksum(request))
+    == [3_962_972_135, 595_028_893, 4_010_450_222, 2_874_252_549, 1_049_305_543, 255_600_677]
 }
 
 test "a copy that's a dead end is passed over for one that isn't" {

@@ -88,6 +88,14 @@ test "the foot's line is the motif, the options and the seed, however they were 
       "--seed=01 c4,d4 e4,g4,d4",
       "{tune} --echoes 5 --near-misses 3 --scale C --meter 4/4 --seed 1",
     ),
+    (
+      "A3 B3 C4 A3 A3 --scale C --cadence --seed 1",  // Typing its range would change the clef.
+      "A3 B3 C4 A3 A3 --echoes 5 --near-misses 3 --scale C --meter 4/4 --cadence --seed 1",
+    ),
+    (
+      "{tune} --range A3-C5 --seed 1",  // That's the default.
+      "{tune} --echoes 5 --near-misses 3 --scale C --meter 4/4 --seed 1",
+    ),
     ("{longest} --higher --upside-down --backward --sound t.wav", copy longest),
   )
   with_tool(() => {
@@ -252,9 +260,13 @@ fn length_notice(millimeters: Int) -> Text {
 }
 
 test "says once that the pages are longer than A4" with scenarios {
+  (arguments, length) = each((long_page, 333), ("C4 C4 G4 G4 A4 A4 --meter 3/4 --seed 42", 300))
   with_tool(() => {
-    expect run_command("{long_page} --out p.svg --key k.svg")
-      == CommandResult { stderr: length_notice(333) }
+    expect run_command("{arguments} --out p.svg --key k.svg")
+      == CommandResult { stderr: length_notice(length) }
+    expect ["p.svg", "k.svg"].all(
+      name => length_of(read_file(name) else panic("not saved")) == length
+    )
   })
 }
 
@@ -326,6 +338,10 @@ const refusals: List<(Text, Text)> = [
   ("{tune} --scale D", "C4 isn't in D major, which has C#4"),
   ("{tune} --scale G --range C4-F5", "F5 isn't in G major, which has F#5"),
   ("{tune} --scale G#", "\"G#\" isn't a scale with a key signature, such as G, Bb or Em"),
+  (
+    "{tune} --rhythm z --meter 6/8 --scale X",  // Only one mistake is reported.
+    "\"X\" isn't a scale with a key signature, such as G, Bb or Em",
+  ),
   ("{tune} --range C4", "--range takes two notes, such as C4-E5"),
   ("{tune} --range C5-C4", "--range takes its lower note first"),
   ("{tune} --range D4-C5", "the motif doesn't fit in the range D4-C5"),
@@ -429,6 +445,20 @@ test "reports a file that can't be saved" with scenarios {
       exit_code: 1,
       stderr: "echoes: \"missing/out.svg\": no such file or folder\n",
     }
+  })
+}
+
+test "keeps the worksheet if the key can't be saved, and doesn't go on to the sound"
+    with scenarios {
+  with_tool(() => {
+    arguments = "{tune} --cadence --seed 1"
+    expect run_command("{arguments} --out p.svg --key missing/k.svg --sound t.wav")
+      == CommandResult {
+        exit_code: 1,
+        stderr: scale_notice("C major") + "echoes: \"missing/k.svg\": no such file or folder\n",
+      }
+
+    expect read_file("p.svg") == run_command(arguments).stdout and read_file_bytes("t.wav") is none
   })
 }
 

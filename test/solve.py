@@ -244,9 +244,9 @@ def listen(page):
 
 
 def check_cadence(ending, typed, low, high, beats, seed, *options, count=5, clef="treble",
-                  **settings):
+                  learned=ALL, **settings):
     """Checks a puzzle whose last five notes have to be `ending`, and returns its worksheet."""
-    page = check(typed, low, high, clef, beats, count, ALL, "--cadence", "--seed", str(seed),
+    page = check(typed, low, high, clef, beats, count, learned, "--cadence", "--seed", str(seed),
                  *options, **settings)
     assert [note.name for note in page.melody[-5:]] == ending.split()
     for name in "page.svg", "key.svg":  # The ending has no label. Only the line to type names it.
@@ -332,6 +332,11 @@ check_cadence("G4 F4 E4 D4 C4", "A3 B3 C4 A3 A3", "F3", "G4", 4, 1, clef="bass",
 check_cadence("G4 F4 E4 D4 C4", "C4 D4 E4 F4 G4", "A3", "C5", 4, 1, is_default_range=True)
 check_cadence("G4 F4 E4 D4 C4", "D4 E4 F4 G4 A4", "B3", "D5", 2, 1, is_default_range=True,
               rhythms=[("e e e e | h", 1), ("h | e e e e", 1)])
+check_cadence("G4 F4 E4 D4 C4", "C4 D4 E4 F4 G4", "A3", "C5", 4, 1, "--scale", "C", count=1,
+              near_misses=0, is_default_range=True)
+check_cadence("G4 F4 E4 D4 C4", "C4 D4 E4 F4 G4", "A3", "C5", 4, 1, "--scale", "C",
+              learned=["higher", "upside down"], is_default_range=True,
+              rhythms=[("q q q q | w", 1), ("w | q q q q", 1)])
 
 # The most that can be asked for.
 check("C4 D4 E4 G4 D4", "A3", "C5", "treble", 2, 100, ALL, "--seed", "4", near_misses=100,
