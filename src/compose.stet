@@ -1,6 +1,8 @@
 // Plants echoes and near misses in a melody.
 import random { Rng }
 import ./cadence
+import ./ending { Ending }
+import ./figure { Figure }
 import ./gap
 import ./motif { Disguise }
 import ./page
@@ -16,10 +18,7 @@ pub type Refusal =
   | no_room_for_cadence
   | cadence_looks_alike
 
-type Plant = echo(Disguise) | near_miss(Disguise) | home | cadence
-
-// A plant's notes. For a near miss, they differ from `echo` at `wrong_note`.
-data Figure { notes: List<Pitch>, echo: List<Pitch>, wrong_note: Size? = none }
+type Plant = echo(Disguise) | near_miss(Disguise) | ending(Ending)
 
 // The melody so far. Its last `last_run` notes are the latest figure, or else the opening note. The
 // gap before that figure starts at `last_gap`.
@@ -43,90 +42,30 @@ const tries_before_lingering = 100
 // In such a range, a figure may fit only next to certain others, so the order that's dealt matters.
 const max_drafts = 200
 
-// Returns the cadences that the melody may end with. One that has the motif's shape has to be an
-// echo, and an echo's rhythm has to let its last note fill a bar.
-fn endings(request: Request) -> List<Figure> {
-  cadence.within(request.low, request.high, request.scale).filter_map(notes => {
-    if not motif.resembles(notes, request.motif) { return Figure { notes, echo: [] } }
-    if request.disguises_of(notes).is_empty() { return none }
-    figure = Figure { notes, echo: notes }
-    timing = figure.timing(request) else return figure
-    if timing.lengths.last()?.eighths == request.meter.bar_eighths() { figure } else { none }
-  })
-}
-
-// Returns a disguise that the cadence wears, if the melody ends with one that's an echo.
-fn disguise_of_ending(request: Request) -> Disguise? {
-  if not request.has_cadence { return none }
-  request.disguises_of(endings(request)[0].notes).first()
-}
-
-// Deals the disguises out in turn, so that each is used about as often as the others.
-fn deal(request: Request, edit rng: Rng) -> List<Plant> {
+// Deals out the echoes and near misses that come before the ending, and shuffles them. The
+// disguises take turns, so that each is used about as often as the others. If one of the echoes is
+// `already_dealt`, its disguise has just had a turn.
+fn deal(request: Request, already_dealt: Disguise?, edit rng: Rng) -> List<Plant> {
   var turns = copy request.learned, plants = List<Plant>()
   rng.shuffle(edit turns)
+  turns.sort_by(disguise => disguise == already_dealt)
 
-  // A cadence that's an echo takes the first turn, though it comes last in the melody.
-  var first_turn = 0
-  if disguise_of_ending(request) is some(worn) {
-    turns.sort_by(disguise => disguise != worn)
-    first_turn = 1
-  }
-
-  for i in first_turn..request.echo_count + request.near_miss_count {
+  echo_count = if already_dealt is none { request.echo_count } else { request.echo_count - 1 }
+  for i in 0..echo_count + request.near_miss_count {
     disguise = turns[i % turns.size]
-    plants.push(if i < request.echo_count { :echo(disguise) } else { :near_miss(disguise) })
+    plants.push(if i < echo_count { :echo(disguise) } else { :near_miss(disguise) })
   }
 
   rng.shuffle(edit plants)
-  plants + [if request.has_cadence { :cadence } else { :home }]
+  plants
 }
 
-fn draw_echo(disguise: Disguise, request: Request, edit rng: Rng) -> List<Pitch> {
-  rng.choice(motif.copies(request.motif, disguise, request.low, request.high))
-    else panic("every learned disguise fits the range")
-}
-
-// Moves one note of an echo by a step or two. Returns none if that's no good as a near miss.
-fn spoil(echo: [Pitch], request: Request, edit rng: Rng) -> Figure? {
-  at = rng.below(echo.size)
-  shifts = [-2, -1, -1, 1, 1, 2]
-  moved = echo[at] + shifts[rng.below(shifts.size)]
-  if moved < request.low or moved > request.high { return none }
-  var notes = copy echo
-  notes[at] = moved
-  if motif.resembles(notes, request.motif) { return none }
-  Figure { notes, echo, wrong_note: at }
-}
-
-fn draw_figure(plant: Plant, last_note: Pitch, request: Request, edit rng: Rng) -> Figure? {
+fn pick_figure(plant: Plant, last_note: Pitch, request: Request, edit rng: Rng) -> Figure? {
   match plant {
-    :echo(disguise) => {
-      echo = draw_echo(disguise, request, edit rng)
-      Figure { notes: echo, echo }
-    }
-    :near_miss(disguise) => spoil(draw_echo(disguise, request, edit rng), request, edit rng)
-    :home => Figure { notes: [home_near(last_note, request)], echo: [] }
-    :cadence =>
-      endings(request).min_by(ending => (ending.notes[cadence.steps_down] - last_note).abs())
+    :echo(disguise) => figure.pick_echo(disguise, request, edit rng)
+    :near_miss(disguise) => figure.pick_near_miss(disguise, request, edit rng)
+    :ending(last) => last.figure_after(last_note, request)
   }
-}
-
-// Returns the scale's nearest home note, or the note itself if the range has none.
-fn home_near(note: Pitch, request: Request) -> Pitch {
-  var homes = List<Pitch>()
-  for step in request.low..=request.high {
-    if pitch.letter_of(step) == request.scale.tonic() { homes.push(step) }
-  }
-
-  homes.min_by(home => (home - note).abs()) else note
-}
-
-// Returns the rhythm that a figure has to have, if there is one.
-fn Figure.timing(self, request: Request) -> Rhythm? {
-  tune = try request.rhythm
-  if @echo.is_empty() { return none }
-  if request.mirrors(@echo) { tune.mirrored(request.meter) } else { tune }
 }
 
 // Draws how many notes the next gap has at least. Some rhythms need more than others to fill the
@@ -153,17 +92,13 @@ fn Draft.lead_to(edit self, run: [Pitch], min_size: Int, request: Request, edit 
 
 // Makes one try at adding the plant, and returns whether that worked.
 fn Draft.try_plant(edit self, plant: Plant, request: Request, edit rng: Rng) -> Bool {
-  figure = draw_figure(plant, @notes[@notes.size - 1], request, edit rng) else return false
-  var timing = figure.timing(request)
-
-  // The melody's last note is always set to fill its bar, so no run may include it.
-  if plant == :cadence and edit timing is some(fixed) { _ = fixed.lengths.pop() }
-  gap_size = @draw_gap_size(timing, request, edit rng)
-  if not @lead_to(figure.notes, gap_size, request, edit rng) { return false }
-  start = @notes.size - figure.notes.size
-  if timing is some(fixed) { @runs.push(Run { start, timing: fixed }) }
-  if figure.wrong_note is some(wrong_note) {
-    @near_misses.push(NearMiss { start, echo: figure.echo, wrong_note })
+  next = pick_figure(plant, @notes[@notes.size - 1], request, edit rng) else return false
+  gap_size = @draw_gap_size(next.timing, request, edit rng)
+  if not @lead_to(next.notes, gap_size, request, edit rng) { return false }
+  start = @notes.size - next.notes.size
+  if next.timing is some(timing) { @runs.push(Run { start, timing }) }
+  if next.flaw is some(flaw) {
+    @near_misses.push(NearMiss { start, echo: flaw.echo, wrong_note: flaw.wrong_note })
   }
 
   true
@@ -196,11 +131,15 @@ fn Draft.plant(edit self, plant: Plant, previous: Plant?, request: Request, edit
   fail Refusal.too_cramped
 }
 
-fn draw_draft(request: Request, edit rng: Rng) -> Draft {
+fn draw_draft(request: Request, last: Ending, edit rng: Rng) -> Draft {
   claim if fails { fails Refusal.too_cramped }
 
-  var draft = Draft { notes: [home_near(request.motif[0], request)], can_start_line: [true] }
-  plants = deal(request, edit rng)
+  var draft = Draft {
+    notes: figure.home_near(request.motif[0], request).notes,
+    can_start_line: [true],
+  }
+
+  plants = deal(request, last.disguise(), edit rng) + [:ending(last)]
   for at, plant in plants { draft.plant(plant, plants.get(at - 1), request, edit rng) }
   draft
 }
@@ -227,11 +166,10 @@ pub fn compose(request: Request, seed: u64, drafts: Int = max_drafts) -> Puzzle 
     }
   }
 
-  if request.has_cadence and endings(request).is_empty() { fail Refusal.cadence_looks_alike }
-
+  last = ending.for_request(request) else fail Refusal.cadence_looks_alike
   var rng = random.new(seed)
   for _ in 0..drafts {
-    draft = draw_draft(request, edit rng) catch :too_cramped { continue }
+    draft = draw_draft(request, last, edit rng) catch :too_cramped { continue }
     phrases = if request.rhythm is none {
       rhythm.draw(request.meter, draft.can_start_line, edit rng)
     } else {
