@@ -9,7 +9,7 @@ import ./page
 import ./phrasing { Run }
 import ./pitch { Pitch }
 import ./puzzle { NearMiss, Puzzle, Request }
-import ./rhythm { Rhythm }
+import ./rhythm { Meter }
 
 pub type Refusal =
   | motif_out_of_range
@@ -20,18 +20,11 @@ pub type Refusal =
 
 type Plant = echo(Disguise) | near_miss(Disguise) | ending(Ending)
 
-// The melody so far. Its last `last_run` notes are the latest figure, or else the opening note. The
-// gap before that figure starts at `last_gap`.
-type Draft {
-  notes: List<Pitch>,
-  can_start_line: List<Bool>,
-  last_run: Size = 1,
-  last_gap: Size = 1,
-  near_misses: List<NearMiss> = [],
-  runs: List<Run> = [],  // The figures that have a rhythm.
-  gaps_linger: Bool = false,
-}
-  claim @can_start_line.size == @notes.size
+// A figure in its place in the melody.
+data Planted { start: Size, figure: Figure }
+
+// The melody so far, which begins with one figure and ends with the latest.
+type Draft { notes: List<Pitch>, planted: List<Planted>, gaps_linger: Bool = false }
 
 // One try nearly always works, unless the range has only a few notes or the motif has a wide leap.
 const max_tries = 1000
@@ -68,49 +61,39 @@ fn pick_figure(plant: Plant, last_note: Pitch, request: Request, edit rng: Rng) 
   }
 }
 
-// Draws how many notes the next gap has at least. Some rhythms need more than others to fill the
-// bars around them.
-fn Draft.draw_gap_size(self, timing: Rhythm?, request: Request, edit rng: Rng) -> Int {
-  fewest = max(puzzle.min_gap, phrasing.min_gap(@runs.last()?.timing, timing, request.meter))
+fn Planted.end(self) -> Int { @start + @figure.notes.size }
+
+fn Draft.new(opening: Figure) -> Draft {
+  Draft { notes: opening.notes, planted: [Planted { start: 0, figure: opening }] }
+}
+
+fn Draft.latest(self) -> read Planted { @planted[@planted.size - 1] }
+
+// Picks how many notes a gap has at least. Some rhythms need more than others to fill the bars
+// around them.
+fn pick_gap_size(before: Figure, after: Figure, meter: Meter, edit rng: Rng) -> Int {
+  fewest = max(puzzle.min_gap, phrasing.min_gap(before.timing, after.timing, meter))
   rng.between(fewest, max(fewest + 2, 5))
 }
 
-// Adds a gap and then the run, and returns false if this try at the gap failed.
-fn Draft.lead_to(edit self, run: [Pitch], min_size: Int, request: Request, edit rng: Rng) -> Bool {
-  steps = gap.fill(@notes.last_items(@last_run), run, min_size, request, edit rng, @gaps_linger)
-    else return false
-  @last_gap = @notes.size
-  @notes.extend(steps)
-  @notes.extend(run)
-
-  // A run stays on one line, so that it can be seen at a glance and has a single bracket.
-  @can_start_line.grow_by(steps.size + 1, true)
-  @can_start_line.grow_by(run.size - 1, false)
-  @last_run = run.size
-  true
-}
-
-// Makes one try at adding the plant, and returns whether that worked.
+// Makes one try at adding a gap and then the plant, and returns whether that worked.
 fn Draft.try_plant(edit self, plant: Plant, request: Request, edit rng: Rng) -> Bool {
   next = pick_figure(plant, @notes[@notes.size - 1], request, edit rng) else return false
-  gap_size = @draw_gap_size(next.timing, request, edit rng)
-  if not @lead_to(next.notes, gap_size, request, edit rng) { return false }
-  start = @notes.size - next.notes.size
-  if next.timing is some(timing) { @runs.push(Run { start, timing }) }
-  if next.flaw is some(flaw) {
-    @near_misses.push(NearMiss { start, echo: flaw.echo, wrong_note: flaw.wrong_note })
-  }
-
+  before = @latest().figure
+  gap_size = pick_gap_size(before, next, request.meter, edit rng)
+  steps =
+    gap.fill(before.notes, next.notes, gap_size, request, edit rng, @gaps_linger) else return false
+  @notes.extend(steps)
+  start = @notes.size
+  @notes.extend(next.notes)
+  @planted.push(Planted { start, figure: next })
   true
 }
 
-// Removes the latest figure and the gap before it. It can't go back a second time in a row.
-fn Draft.take_back(edit self, request: Request) {
-  if @near_misses.last() is some(miss) and miss.start >= @last_gap { _ = @near_misses.pop() }
-  if @runs.last() is some(run) and run.start >= @last_gap { _ = @runs.pop() }
-  @notes.truncate(@last_gap)
-  @can_start_line.truncate(@last_gap)
-  @last_run = min(@notes.size, request.motif.size)
+// Removes the latest figure and the gap before it.
+fn Draft.take_back(edit self) {
+  _ = @planted.pop()
+  @notes.truncate(@latest().end())
 }
 
 fn Draft.plant(edit self, plant: Plant, previous: Plant?, request: Request, edit rng: Rng) {
@@ -121,11 +104,11 @@ fn Draft.plant(edit self, plant: Plant, previous: Plant?, request: Request, edit
 
   // The previous figure may be a dead end, so try other copies in its place.
   again = previous else fail Refusal.too_cramped
-  @take_back(request)
+  @take_back()
   for _ in 0..max_tries {
     if not @try_plant(again, request, edit rng) { continue }
     if @try_plant(plant, request, edit rng) { return }
-    @take_back(request)
+    @take_back()
   }
 
   fail Refusal.too_cramped
@@ -134,14 +117,34 @@ fn Draft.plant(edit self, plant: Plant, previous: Plant?, request: Request, edit
 fn draw_draft(request: Request, last: Ending, edit rng: Rng) -> Draft {
   claim if fails { fails Refusal.too_cramped }
 
-  var draft = Draft {
-    notes: figure.home_near(request.motif[0], request).notes,
-    can_start_line: [true],
-  }
-
+  var draft = Draft(figure.home_near(request.motif[0], request))
   plants = deal(request, last.disguise(), edit rng) + [:ending(last)]
   for at, plant in plants { draft.plant(plant, plants.get(at - 1), request, edit rng) }
   draft
+}
+
+// A figure stays on one line, so that it can be seen at a glance and has a single bracket.
+fn Draft.can_start_line(self) -> List<Bool> {
+  claim result.size == @notes.size
+
+  var can_start = List.filled(@notes.size, true)
+  for each in @planted {
+    for at in each.start + 1..each.end() { can_start[at] = false }
+  }
+
+  can_start
+}
+
+// Returns the figures that have a rhythm.
+fn Draft.runs(self) -> List<Run> {
+  @planted.filter_map(each => Run { start: each.start, timing: try each.figure.timing })
+}
+
+fn Draft.near_misses(self) -> List<NearMiss> {
+  @planted.filter_map(each => {
+    flaw = try each.figure.flaw
+    NearMiss { start: each.start, echo: flaw.echo, wrong_note: flaw.wrong_note }
+  })
 }
 
 // The same request and seed always give the same puzzle.
@@ -171,13 +174,13 @@ pub fn compose(request: Request, seed: u64, drafts: Int = max_drafts) -> Puzzle 
   for _ in 0..drafts {
     draft = draw_draft(request, last, edit rng) catch :too_cramped { continue }
     phrases = if request.rhythm is none {
-      rhythm.draw(request.meter, draft.can_start_line, edit rng)
+      rhythm.draw(request.meter, draft.can_start_line(), edit rng)
     } else {
       room = page.room_for_bars(request)
-      phrasing.draw(request.meter, room, draft.notes.size, draft.runs, edit rng)
+      phrasing.draw(request.meter, room, draft.notes.size, draft.runs(), edit rng)
     }
 
-    return Puzzle.checked(request, draft.notes, phrases, draft.near_misses) catch rule {
+    return Puzzle.checked(request, draft.notes, phrases, draft.near_misses()) catch rule {
       panic("the melody broke the rule on {rule.name}")
     }
   }

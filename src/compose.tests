@@ -1,7 +1,7 @@
 import crc
 import ./key
 import ./motif { Motif }
-import ./rhythm { Length, Meter }
+import ./rhythm { Length, Rhythm }
 import ./scale { Scale }
 
 const lesson = Request {
