@@ -6,10 +6,11 @@ import ./figure { Figure }
 import ./gap
 import ./motif { Disguise }
 import ./page
-import ./phrasing { Run }
+import ./phrasing_with_rhythm { Run }
+import ./phrasing_without_rhythm
 import ./pitch { Pitch }
 import ./puzzle { NearMiss, Puzzle, Request }
-import ./rhythm { Meter }
+import ./rhythm { Meter, Phrase }
 
 pub type Refusal =
   | motif_out_of_range
@@ -72,7 +73,7 @@ fn Draft.latest(self) -> read Planted { @planted[@planted.size - 1] }
 // Picks how many notes a gap has at least. Some rhythms need more than others to fill the bars
 // around them.
 fn pick_gap_size(before: Figure, after: Figure, meter: Meter, edit rng: Rng) -> Int {
-  fewest = max(puzzle.min_gap, phrasing.min_gap(before.timing, after.timing, meter))
+  fewest = max(puzzle.min_gap, phrasing_with_rhythm.min_gap(before.timing, after.timing, meter))
   rng.between(fewest, max(fewest + 2, 5))
 }
 
@@ -114,7 +115,7 @@ fn Draft.plant(edit self, plant: Plant, previous: Plant?, request: Request, edit
   fail Refusal.too_cramped
 }
 
-fn draw_draft(request: Request, last: Ending, edit rng: Rng) -> Draft {
+fn pick_draft(request: Request, last: Ending, edit rng: Rng) -> Draft {
   claim if fails { fails Refusal.too_cramped }
 
   var draft = Draft(figure.home_near(request.motif[0], request))
@@ -138,6 +139,15 @@ fn Draft.can_start_line(self) -> List<Bool> {
 // Returns the figures that have a rhythm.
 fn Draft.runs(self) -> List<Run> {
   @planted.filter_map(each => Run { start: each.start, timing: try each.figure.timing })
+}
+
+fn Draft.set_in_lines(self, request: Request, edit rng: Rng) -> List<Phrase> {
+  if request.rhythm is none {
+    return phrasing_without_rhythm.set_evenly(request.meter, @can_start_line(), edit rng)
+  }
+
+  room = page.room_for_bars(request)
+  phrasing_with_rhythm.set_around_runs(request.meter, room, @notes.size, @runs(), edit rng)
 }
 
 fn Draft.near_misses(self) -> List<NearMiss> {
@@ -172,14 +182,8 @@ pub fn compose(request: Request, seed: u64, drafts: Int = max_drafts) -> Puzzle 
   last = ending.for_request(request) else fail Refusal.cadence_looks_alike
   var rng = random.new(seed)
   for _ in 0..drafts {
-    draft = draw_draft(request, last, edit rng) catch :too_cramped { continue }
-    phrases = if request.rhythm is none {
-      rhythm.draw(request.meter, draft.can_start_line(), edit rng)
-    } else {
-      room = page.room_for_bars(request)
-      phrasing.draw(request.meter, room, draft.notes.size, draft.runs(), edit rng)
-    }
-
+    draft = pick_draft(request, last, edit rng) catch :too_cramped { continue }
+    phrases = draft.set_in_lines(request, edit rng)
     return Puzzle.checked(request, draft.notes, phrases, draft.near_misses()) catch rule {
       panic("the melody broke the rule on {rule.name}")
     }

@@ -105,7 +105,7 @@ fn expect_in_rhythm(made: Puzzle, start: Int, echo: [Pitch]) {
     == tune.offset
 }
 
-// Draws any rhythm that has no note across a bar line.
+// Picks any rhythm that has no note across a bar line.
 fn with_some_rhythm(request: Request, seed: u64) -> Request {
   var rng = random.new(seed)
   bar = 2 * request.meter.beats

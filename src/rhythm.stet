@@ -1,11 +1,10 @@
-// Sets a number of notes to a rhythm, in whole lines of full bars.
-import random { Rng }
+// Meters, the lengths of notes, and the bars and rhythms that are made of them, including the easy
+// bars that fill a melody.
 
-// A line gets about `notes_per_line` notes at most, which leaves room to read them.
-pub table Meter | beats: Int | bars_per_line: Int | notes_per_line: Int {
-  two_four      | 2          | 8                  | 22
-  three_four    | 3          | 4                  | 15
-  four_four     | 4          | 4                  | 20
+pub table Meter | beats: Int {
+  two_four      | 2
+  three_four    | 3
+  four_four     | 4
 }
 
 pub table Length | eighths: Int | text: Str {
@@ -30,12 +29,9 @@ pub data Crossing { at: Int }
 
 pub const eighths_per_beat = 2
 
-// Enough for a note in each bar of one line, in any meter.
-pub const min_notes = 8
-
 // Bars that a class can clap, as the number of eighths in each note. Each meter has one for every
 // number of notes that fits, and an eighth that's on a beat is always the first of a pair.
-const patterns: List<Bar> = """
+pub const easy_bars: List<Bar> = """
   4 22 31 112 211 1111
   6 42 24 222 312 114 1122 2112 2211 11112 11211 21111 111111
   8 44 62 224 422 314 2222 3122 2231 2114 11222 22112 21122 11114 31112 112112 111122 211112 221111 1111112 1121111 1111211 11111111
@@ -120,7 +116,7 @@ pub fn lengths_of(phrases: [Phrase]) -> List<Length> {
 pub fn easy_fillings(meter: Meter, from: Int, to: Int) -> List<List<Length>> {
   (lead, trail) = (from % eighths_per_beat, to % eighths_per_beat)
   var fillings = List<List<Length>>()
-  for bar in patterns {
+  for bar in easy_bars {
     var inside = List.filled(lead, Length.eighth), time = 0
     for length in bar {
       if from + lead <= time and time + length.eighths <= to - trail { inside.push(length) }
@@ -134,61 +130,4 @@ pub fn easy_fillings(meter: Meter, from: Int, to: Int) -> List<List<Length>> {
   }
 
   fillings
-}
-
-fn draw_bar(meter: Meter, note_count: Int, edit rng: Rng) -> Bar {
-  claim is_full(result, meter) and result.size == note_count
-
-  eighths = meter.bar_eighths()
-  fitting =
-    patterns.filter(bar => bar.size == note_count and bar.sum(length => length.eighths) == eighths)
-  fitting[rng.below(fitting.size)]
-}
-
-// Draws one line's bars. The last is one long note, where the singers can breathe.
-fn draw_line(meter: Meter, note_count: Int, edit rng: Rng) -> Phrase {
-  claim every bar in result { is_full(bar, meter) }
-  claim result.sum(bar => bar.size) == note_count
-
-  most_in_bar = meter.bar_eighths()
-  var bars = List<Bar>(), left = note_count - 1
-  for later_bars in reverse 1..meter.bars_per_line - 1 {
-    // Stay near an even share, and leave as many notes as the later bars can hold.
-    share = (left + rng.below(later_bars + 1)) / (later_bars + 1)
-    fewest = max(max(share - 1, 1), left - later_bars * most_in_bar)
-    most = min(min(share + 1, most_in_bar), left - later_bars)
-    count = rng.between(fewest, most)
-    bars.push(draw_bar(meter, count, edit rng))
-    left -= count
-  }
-
-  bars.push(draw_bar(meter, left, edit rng))
-  bars.push(draw_bar(meter, 1, edit rng))
-  bars
-}
-
-// Returns where the line that begins at `start` should end, so that the lines come out about even.
-fn line_end(meter: Meter, start: Int, can_start_line: [Bool]) -> Int {
-  left = can_start_line.size - start
-  if left <= meter.notes_per_line { return can_start_line.size }
-  even_end = start + left.ceil_div(left.ceil_div(meter.notes_per_line))
-  shift = [0, -1, 1, -2, 2, -3, 3].first_where(nearby => can_start_line[even_end + nearby])
-    else panic("one of any six notes in a row can start a line")
-  even_end + shift
-}
-
-// Returns the lines for a melody, given whether each of its notes may start a line.
-pub fn draw(meter: Meter, can_start_line: [Bool], edit rng: Rng) -> List<Phrase> {
-  require can_start_line.size >= min_notes
-  claim are_full(result, meter)
-  claim note_count_of(result) == can_start_line.size
-
-  var phrases = List<Phrase>(), start = 0
-  while start != can_start_line.size {
-    end = line_end(meter, start, can_start_line)
-    phrases.push(draw_line(meter, end - start, edit rng))
-    start = end
-  }
-
-  phrases
 }

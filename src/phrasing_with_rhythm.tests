@@ -1,3 +1,5 @@
+import ./phrasing_without_rhythm
+
 fn eighths(lengths: [Length]) -> Int { lengths.sum(length => length.eighths) }
 
 test "any number of notes can go between two offsets, and only an eighth is off the beat" {
@@ -7,7 +9,7 @@ test "any number of notes can go between two offsets, and only an eighth is off 
   fewest = fewest_notes(meter, 0, to) + (if from > 0 { fewest_notes(meter, from, bar) } else { 0 })
   var rng = random.new(1)
   for note_count in fewest..max_line_notes {
-    lengths = draw_between(meter, note_count, from, to, edit rng)
+    lengths = pick_between(meter, note_count, from, to, edit rng)
     expect lengths.size == note_count
     var time = from
     for length in lengths {
@@ -45,7 +47,7 @@ fn expect_set(meter: Meter, timings: [Rhythm], extra: Int, edit rng: Rng) {
   }
 
   note_count += min_gap(timings.last(), none, meter) + extra
-  phrases = draw(meter, least_room, note_count, runs, edit rng)
+  phrases = set_around_runs(meter, least_room, note_count, runs, edit rng)
   lengths = rhythm.lengths_of(phrases)
   expect lengths.size == note_count
   for run in runs {
@@ -80,6 +82,6 @@ test "a gap may be longer than a line" {
 test "a melody with no fixed runs can be as crowded as the fullest line here" {
   var rng = random.new(1)
   can_start_line = List.filled_by(66, at => at % 6 == 5)
-  phrases = rhythm.draw(:two_four, can_start_line, edit rng)
+  phrases = phrasing_without_rhythm.set_evenly(:two_four, can_start_line, edit rng)
   expect phrases.any(phrase => staff.natural_width(phrase) >= max_line_width)
 }

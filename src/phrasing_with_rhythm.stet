@@ -1,4 +1,7 @@
-// Sets a melody in lines of full bars, around runs of notes whose rhythm is already fixed.
+// Sets a melody in lines when the motif has a rhythm. Its copies are runs whose lengths are fixed,
+// and easy bars go around them. A line has as many bars as will fit.
+//
+// A motif that has none goes to phrasing_without_rhythm.stet.
 import random { Rng }
 import ./rhythm { Length, Meter, Phrase, Rhythm }
 import ./staff
@@ -9,7 +12,7 @@ pub data Run { start: Int, timing: Rhythm }
 // A bar or a part of one, between two offsets, and how many notes it's to have.
 data Span { from: Int, to: Int, note_count: Int }
 
-// As crowded as 23 notes in eight bars of 2/4, which a melody with no fixed runs can have.
+// As crowded as 23 notes in eight bars of 2/4, which a melody without a rhythm can have.
 const max_line_width = 702
 
 // Not even eighths could fit more.
@@ -39,12 +42,12 @@ pub fn min_gap(before: Rhythm?, after: Rhythm?, meter: Meter) -> Int {
   finishing + 1 + leading
 }
 
-// Up to three notes for every two beats, which is about as busy as a melody with no fixed runs.
+// Up to three notes for every two beats, which is about as busy as a melody without a rhythm.
 fn Span.most_notes(self) -> Int { (3 * (@to - @from)).ceil_div(4) }
 
-// Draws easy lengths for notes that begin at the offset `from`, cross or reach a bar line, and end
+// Picks easy lengths for notes that begin at the offset `from`, cross or reach a bar line, and end
 // at the offset `to`.
-fn draw_between(meter: Meter, note_count: Int, from: Int, to: Int, edit rng: Rng) -> List<Length> {
+fn pick_between(meter: Meter, note_count: Int, from: Int, to: Int, edit rng: Rng) -> List<Length> {
   bar = meter.bar_eighths()
   var spans = List<Span>()
   if from > 0 {
@@ -71,24 +74,24 @@ fn draw_between(meter: Meter, note_count: Int, from: Int, to: Int, edit rng: Rng
   lengths
 }
 
-// Draws the line of notes `start..end`. The last fills its bar, where the singers can breathe.
-fn draw_line(meter: Meter, start: Int, end: Int, runs: [Run], edit rng: Rng) -> Phrase {
+// Picks the line of notes `start..end`. The last fills its bar, where the singers can breathe.
+fn pick_line_around(meter: Meter, start: Int, end: Int, runs: [Run], edit rng: Rng) -> Phrase {
   var lengths = List<Length>(), offset = 0
   for run in runs {
     if run.start < start or run.start >= end { continue }
     gap = run.start - start - lengths.size
-    lengths.append(draw_between(meter, gap, offset, run.timing.offset, edit rng))
+    lengths.append(pick_between(meter, gap, offset, run.timing.offset, edit rng))
     lengths.extend(run.timing.lengths)
     offset = run.timing.end_offset(meter)
   }
 
-  lengths.append(draw_between(meter, end - 1 - start - lengths.size, offset, 0, edit rng))
+  lengths.append(pick_between(meter, end - 1 - start - lengths.size, offset, 0, edit rng))
   lengths.push(rhythm.length_of(meter.bar_eighths()))
   Rhythm { lengths }.bars(meter) catch _ { panic("no note crosses a bar line") }
 }
 
 // Whether a line may end with each note. A run shares its line with the rest of its bars.
-fn line_ends(meter: Meter, note_count: Int, runs: [Run]) -> List<Bool> {
+fn can_end_line(meter: Meter, note_count: Int, runs: [Run]) -> List<Bool> {
   var can_end = List.filled(note_count, true)
   for run in runs {
     first = run.start - notes_before(run.timing, meter)
@@ -99,9 +102,9 @@ fn line_ends(meter: Meter, note_count: Int, runs: [Run]) -> List<Bool> {
   can_end
 }
 
-// Draws the line that begins at `start`. It's as long as will fit, to save paper, unless that
+// Picks the line that begins at `start`. It's as long as will fit, to save paper, unless that
 // leaves just a few notes for the last line.
-fn next_line(
+fn pick_next_line(
   meter: Meter,
   width: Int,
   start: Int,
@@ -113,7 +116,7 @@ fn next_line(
   var fitting = List<Phrase>(), most = 0
   for size in 1..=min(left, max_line_notes) {
     if not can_end[start + size - 1] { continue }
-    phrase = draw_line(meter, start, start + size, runs, edit rng)
+    phrase = pick_line_around(meter, start, start + size, runs, edit rng)
     if staff.natural_width(phrase) > width { continue }
     fitting.push(phrase)
     most = size
@@ -126,14 +129,20 @@ fn next_line(
 
 // Returns the lines for a melody. Its runs are in order, with `min_gap` notes or more around each.
 // No line needs more than `room`, since squeezing it could push a flag into the next note.
-pub fn draw(meter: Meter, room: Int, note_count: Int, runs: [Run], edit rng: Rng) -> List<Phrase> {
+pub fn set_around_runs(
+  meter: Meter,
+  room: Int,
+  note_count: Int,
+  runs: [Run],
+  edit rng: Rng,
+) -> List<Phrase> {
   claim rhythm.are_full(result, meter)
   claim rhythm.note_count_of(result) == note_count
 
-  can_end = line_ends(meter, note_count, runs)
+  can_end = can_end_line(meter, note_count, runs)
   var phrases = List<Phrase>(), start = 0
   while start != note_count {
-    phrase = next_line(meter, min(room, max_line_width), start, runs, can_end, edit rng)
+    phrase = pick_next_line(meter, min(room, max_line_width), start, runs, can_end, edit rng)
     if phrase.any(bar => bar.sum(length => length.eighths) != meter.bar_eighths()) {
       panic("a bar isn't full")
     }
