@@ -1,20 +1,9 @@
 import crc
+import ./helpers { Few, lengths_that_fit, usual }
 import ./key
 import ./motif { Motif }
-import ./rhythm { Length, Rhythm }
+import ./rhythm { Rhythm }
 import ./scale { Scale }
-
-const lesson = Request {
-  motif: [28, 29, 30, 32, 29],
-  learned: Disguise.all,
-  echo_count: 5,
-  near_miss_count: 3,
-  low: 26,
-  high: 35,
-  clef: :treble,
-  scale: Scale { signature: 0 },
-  meter: :four_four,
-}
 
 // The model reads a melody as a pupil would, by the moves from each note to the next.
 fn moves(notes: [Pitch]) -> List<Int> {
@@ -108,17 +97,14 @@ fn expect_in_rhythm(made: Puzzle, start: Int, echo: [Pitch]) {
 // Picks any rhythm that has no note across a bar line.
 fn with_some_rhythm(request: Request, seed: u64) -> Request {
   var rng = random.new(seed)
-  bar = 2 * request.meter.beats
   var tune = Rhythm { lengths: [], offset: 2 * rng.below(request.meter.beats) }
   for _ in request.motif {
-    fitting = Length.all.filter(length => tune.end_offset(request.meter) + length.eighths <= bar)
+    fitting = lengths_that_fit(tune, request.meter)
     tune.lengths.push(fitting[rng.below(fitting.size)])
   }
 
   Request { ..request, rhythm: tune }
 }
-
-type Few = Int where 0 <= it <= 8
 
 test "any motif with room above it makes a fair puzzle" (
   tune: Motif,
@@ -133,13 +119,13 @@ test "any motif with room above it makes a fair puzzle" (
   bottom = tune.min() else panic("a motif has notes")
   top = tune.max() else panic("a motif has notes")
   request = Request {
+    ..usual,
     motif: tune,
     learned: Disguise.all.filter(disguise => disguise == first or others.has(disguise)),
     echo_count: 1 + extra_echoes,
     near_miss_count,
     low: max(bottom - 2, 0),
     high: min(top + 2, pitch.highest),
-    clef: :treble,
     scale,
     meter,
   }
@@ -157,33 +143,33 @@ test "every motif of three pitches makes a fair puzzle in a range of four" {
   size = each(5, 6)
   for code in 0..Int(3).pow(size) {
     tune: Motif = List.filled_by(size, i => Pitch(28 + code / Int(3).pow(i) % 3))
-    request = Request { ..lesson, motif: tune, low: 28, high: 31, meter: Meter.all[code % 3] }
+    request = Request { ..usual, motif: tune, low: 28, high: 31, meter: Meter.all[code % 3] }
     expect_fair(compose(request, u64(code)), request)
     expect_fair(compose(with_some_rhythm(request, u64(code)), u64(code)), request)
   }
 }
 
 test "a melody begins and ends on the scale's home note" (seed: u64) {
-  request = Request { ..lesson, scale: Scale { signature: 1 } }
+  request = Request { ..usual, scale: Scale { signature: 1 } }
   notes = compose(each(request, with_some_rhythm(request, seed)), seed).notes
   expect notes.first() == 32 and notes.last() == 32
 }
 
 test "the seed decides the melody" {
-  expect compose(lesson, 1) == compose(lesson, 1)
-  expect compose(lesson, 1).notes != compose(lesson, 2).notes
+  expect compose(usual, 1) == compose(usual, 1)
+  expect compose(usual, 1).notes != compose(usual, 2).notes
 }
 
 test "says why a range won't do" {
-  expect compose(Request { ..lesson, low: 29 }, 1) fails :motif_out_of_range
-  expect compose(Request { ..lesson, high: 31 }, 1) fails :motif_out_of_range
-  expect compose(Request { ..lesson, high: 32 }, 1) fails :no_room(:higher)
-  flat = Request { ..lesson, motif: [9, 9, 9, 9, 9], learned: [:backward], low: 9, high: 9 }
+  expect compose(Request { ..usual, low: 29 }, 1) fails :motif_out_of_range
+  expect compose(Request { ..usual, high: 31 }, 1) fails :motif_out_of_range
+  expect compose(Request { ..usual, high: 32 }, 1) fails :no_room(:higher)
+  flat = Request { ..usual, motif: [9, 9, 9, 9, 9], learned: [:backward], low: 9, high: 9 }
   expect compose(flat, 1) fails :too_cramped
 }
 
 // C4 to E4, where a run of D4s can't be left or entered except by a step.
-const three_notes = Request { ..lesson, low: 28, high: 30 }
+const three_notes = Request { ..usual, low: 28, high: 30 }
 
 test "a motif that fits in just some orders isn't refused for its seed" {
   // The backward echo, C4 D4 D4 D4 D4, can only go on to the upside-down D4 D4 D4 D4 E4.
@@ -195,7 +181,7 @@ test "a motif that fits in just some orders isn't refused for its seed" {
 
 // A teacher may come back for the key to a page that an earlier version printed.
 test "a seed gives the melody that it always has" {
-  expect compose(Request { ..lesson, echo_count: 2, near_miss_count: 1 }, 7).notes == [
+  expect compose(Request { ..usual, echo_count: 2, near_miss_count: 1 }, 7).notes == [
     28, 26, 27, 29, 31, 33, 35, 34, 33, 31, 34, 35, 34, 33, 32, 30, 31, 32, 33, 35, 32, 31, 30, 29,
     27, 28, 32, 30, 29, 28, 27, 26, 28,
   ]
@@ -210,9 +196,9 @@ fn checksum(request: Request) -> u32 {
 
 test "a seed gives the rhythm and the marks that it always has, for few copies or many" {
   requests = [
-    Request { ..lesson, echo_count: 1, near_miss_count: 0, meter: :two_four },
-    Request { ..lesson, meter: :three_four },
-    Request { ..lesson, echo_count: 100, near_miss_count: 100 },
+    Request { ..usual, echo_count: 1, near_miss_count: 0, meter: :two_four },
+    Request { ..usual, meter: :three_four },
+    Request { ..usual, echo_count: 100, near_miss_count: 100 },
   ]
   expect requests.map(request => checksum(request)) == [1_663_735_262, 619_510_064, 3_010_971_681]
 }
@@ -226,7 +212,7 @@ test "a seed gives the puzzle that it always has, with a cadence or after a dead
   }
 
   requests = [
-    Request { ..lesson, has_cadence: true },
+    Request { ..usual, has_cadence: true },
     rising,
     Request { ..falling, high: 39 },
     Request { ..rising, rhythm: ends_long, high: 39 },
@@ -270,7 +256,7 @@ test "in two or three notes, a disguise is refused just when none of its echoes 
   (size, width, disguise) = (each(5, 6), each(2, 3), each(Disguise.all))
   for code in 0..Int(width).pow(size) {
     tune: Motif = List.filled_by(size, i => Pitch(28 + code / Int(width).pow(i) % width))
-    request = Request { ..lesson, motif: tune, learned: [disguise], low: 28, high: 27 + width }
+    request = Request { ..usual, motif: tune, learned: [disguise], low: 28, high: 27 + width }
     echoes = motif.copies(tune, disguise, request.low, request.high)
     if echoes.is_empty() {
       expect compose(request, u64(code)) fails :no_room(_)
@@ -284,7 +270,7 @@ test "in two or three notes, a disguise is refused just when none of its echoes 
 }
 
 test "the disguises take turns" (extra_echoes: Few, seed: u64) {
-  request = Request { ..lesson, echo_count: 1 + extra_echoes }
+  request = Request { ..usual, echo_count: 1 + extra_echoes }
   made = compose(request, seed)
   names = made.echo_starts.flat_map(start => pupil_names(made.run_at(start), request))
   for one in Disguise.all {
@@ -297,9 +283,9 @@ test "the disguises take turns" (extra_echoes: Few, seed: u64) {
 test "a wide leap in the motif doesn't make a wide range too cramped" {
   // Each of these echoes is spoiled if the gap before it ends with a third.
   request = each(
-    Request { ..lesson, motif: [47, 19, 47, 19, 21], learned: [:higher], low: 17, high: 50 },
+    Request { ..usual, motif: [47, 19, 47, 19, 21], learned: [:higher], low: 17, high: 50 },
     Request {
-      ..lesson,
+      ..usual,
       motif: [66, 65, 3, 2, 4],
       learned: [:upside_down, :backward],
       echo_count: 6,
@@ -327,7 +313,7 @@ test "every motif with wide leaps that can overlap itself makes a fair puzzle at
     if not (leap <= span <= leap + 8) { continue }
     tune: Motif = heights.map(height => Pitch(2 + height - bottom))
     if not can_overlap(tune) { continue }
-    request = Request { ..lesson, motif: tune, learned: [disguise], low: 0, high: span + 5 }
+    request = Request { ..usual, motif: tune, learned: [disguise], low: 0, high: span + 5 }
     expect_fair(compose(request, u64(code), drafts: 1), request)
   }
 }
@@ -353,13 +339,13 @@ test "any other motif makes a fair puzzle that walks down to home" (
   seed: u64,
 ) {
   request = Request {
+    ..usual,
     motif: tune,
     learned: [:upside_down, :backward],
     echo_count: 1 + extra_echoes,
     near_miss_count,
     low: max((tune.min() else panic("a motif has notes")) - 11, 0),
     high: min((tune.max() else panic("a motif has notes")) + 11, pitch.highest),
-    clef: :treble,
     scale,
     meter,
     has_cadence: true,
@@ -371,7 +357,7 @@ test "any other motif makes a fair puzzle that walks down to home" (
 }
 
 // C4 to G4, where the cadence can only be reached from below or by a repeat.
-const five_notes = Request { ..lesson, low: 28, high: 32, has_cadence: true }
+const five_notes = Request { ..usual, low: 28, high: 32, has_cadence: true }
 
 // With the notes before it, the cadence could complete a copy of any of these.
 test "a motif that has a part of the cadence makes a fair puzzle in the narrowest range" {
@@ -395,13 +381,13 @@ test "a motif that has a part of the cadence makes a fair puzzle in the narrowes
 }
 
 test "six notes of a scale aren't made by the cadence and the note before it" (seed: u64) {
-  request = Request { ..lesson, motif: [28, 29, 30, 31, 32, 33], has_cadence: true }
+  request = Request { ..usual, motif: [28, 29, 30, 31, 32, 33], has_cadence: true }
   expect_fair(compose(request, seed), request)
 }
 
 test "the cadence is in the octave that's nearest to the last copy" {
   home = each(7, 28, 49)
-  tune: Motif = lesson.motif.map(note => Pitch(note - 28 + home))
+  tune: Motif = usual.motif.map(note => Pitch(note - 28 + home))
   request = Request { ..five_notes, motif: tune, learned: [:backward], low: 0, high: 69 }
   expect compose(request, u64(each(0..4))).notes.last() == home
 }
@@ -411,7 +397,7 @@ test "a range that can't hold the cadence is refused for that, whatever else it 
   expect compose(Request { ..five_notes, low, high }, 1) fails :no_room_for_cadence
 }
 
-const rising = Request { ..lesson, motif: [28, 29, 30, 31, 32], has_cadence: true }
+const rising = Request { ..usual, motif: [28, 29, 30, 31, 32], has_cadence: true }
 const falling = Request { ..rising, motif: [32, 31, 30, 29, 28] }
 const ends_long = Rhythm { lengths: [:quarter, :quarter, :quarter, :quarter, :whole] }
 

@@ -1,16 +1,14 @@
-import ./scale { Scale }
+import ./helpers { usual }
 
 // A motif that a singable line falls into all the time.
 const rising = Request {
+  ..usual,
   motif: [10, 11, 12, 13, 14],
   learned: [:higher],
   echo_count: 1,
   near_miss_count: 0,
   low: 0,
   high: 69,
-  clef: :treble,
-  scale: Scale { signature: 0 },
-  meter: :four_four,
 }
 
 test "an accidental copy is repaired, by moving only notes of the gap" (seed: u32) {

@@ -1,19 +1,16 @@
 import ./compose
+import ./helpers { usual }
 import ./puzzle { Request }
 import ./rhythm { Rhythm }
-import ./scale { Scale }
 
 test "numbers the echoes in order, and gives identical disguises one bracket" {
   request = Request {
+    ..usual,
     motif: [10, 11, 12, 13, 14],
-    learned: Disguise.all,
     echo_count: 3,
     near_miss_count: 1,
     low: 8,
     high: 16,
-    clef: :treble,
-    scale: Scale { signature: 0 },
-    meter: :four_four,
   }
 
   parts: List<List<Pitch>> = [
@@ -41,15 +38,13 @@ test "numbers the echoes in order, and gives identical disguises one bracket" {
 test "a near miss is labeled backward just if it has the mirrored rhythm" (seed: u64) {
   // Backward, this motif is also upside down, and the range has room for no other such copy.
   request = Request {
+    ..usual,
     motif: [10, 11, 12, 13, 14],
     learned: Disguise.all.filter(disguise => disguise != :higher),
     echo_count: 2,
     near_miss_count: 4,
     low: 10,
     high: 14,
-    clef: :treble,
-    scale: Scale { signature: 0 },
-    meter: :four_four,
     rhythm: Rhythm { lengths: [:eighth, :eighth, :eighth, :eighth, :half] },
   }
 

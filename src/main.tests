@@ -1,6 +1,7 @@
 // These tests run the real main on a simulated machine.
 import crc
 import server/scenarios { CommandResult, read_file, read_file_bytes, run_command, write_file }
+import ./helpers { Few, lengths_that_fit }
 import ./pitch { Pitch }
 import ./rhythm { Length, Meter, Rhythm }
 import ./scale { Scale }
@@ -105,12 +106,11 @@ test "the foot's line is the motif, the options and the seed, however they were 
 }
 
 // Near middle C, so that either clef may come up.
-type Singable = Pitch where 25 <= it <= 30
-type Few = Int where 0 <= it <= 5
+type G3ToE4 = Pitch where 25 <= it <= 30
 
 // What a teacher might type. Any option may be left out.
 data Lesson {
-  notes: [Singable; 6],
+  notes: [G3ToE4; 6],
   has_six: Bool,
   disguises: (Bool, Bool, Bool),
   extra_echoes: Few?,
@@ -142,7 +142,7 @@ fn Lesson.arguments(self) -> Text {
     meter = @meter else Meter.four_four
     var timing = Rhythm { lengths: [], offset: 2 * (beats_in % meter.beats) }
     for length in lengths[..notes.size] {
-      fits = timing.end_offset(meter) + length.eighths <= meter.bar_eighths()
+      fits = lengths_that_fit(timing, meter).has(length)
       timing.lengths.push(if fits { length } else { :eighth })
     }
 

@@ -1,20 +1,11 @@
 import ./compose
+import ./helpers { Few, usual }
 import ./motif { Motif }
 import ./pitch { Pitch }
 import ./rhythm { Meter, Rhythm }
 import ./scale { Scale }
 
-const lesson = Request {
-  motif: [28, 29, 30, 32, 29],
-  learned: [:higher, :backward],
-  echo_count: 5,
-  near_miss_count: 3,
-  low: 26,
-  high: 35,
-  clef: :treble,
-  scale: Scale { signature: 0 },
-  meter: :four_four,
-}
+const lesson = Request { ..usual, learned: [:higher, :backward] }
 
 test "the worksheet has every note and bar, and states the task" (seed: u64) {
   made = compose.compose(lesson, seed)
@@ -32,8 +23,6 @@ test "the worksheet names only the disguises that the class has learned" {
   expect svg.contains(">1 echo<") and svg.contains(">higher<") and svg.contains(">backward<")
   expect not svg.contains("upside down")
 }
-
-type Few = Int where 0 <= it <= 8
 
 test "every page warns of near misses, and only the key says that some aren't marked" (
   first: Disguise,
@@ -87,9 +76,8 @@ test "a row of the legend has its disguise's name, words and sketch" {
 }
 
 const london_bridge = Request {
-  ..lesson,
+  ..usual,
   motif: [32, 33, 32, 31, 30, 31],
-  learned: Disguise.all,
   low: 28,
   rhythm: Rhythm { lengths: [:dotted_quarter, :eighth, :quarter, :quarter, :quarter, :quarter] },
 }
@@ -130,15 +118,16 @@ fn fits_phrase(phrase: Str, run: [Pitch], tune: Motif) -> Bool {
   }
 }
 
-type Singable = Pitch where 28 <= it <= 32
+// With so few pitches, many runs come close to being an echo.
+type C4ToG4 = Pitch where 28 <= it <= 32
 
 test "a pupil who trusts the legend finds every echo, and nothing else" (
-  notes: [Singable; 6],
+  notes: [C4ToG4; 6],
   has_six: Bool,
   seed: u64,
 ) {
   tune: Motif = notes[..if has_six { 6 } else { 5 }].map(note => Pitch(note))
-  made = compose.compose(Request { ..lesson, motif: tune, learned: Disguise.all }, seed)
+  made = compose.compose(Request { ..usual, motif: tune }, seed)
   for disguise in Disguise.all {
     phrases = explanation(disguise).trim_suffix(".").split_text(", ").list()
     for start in 0..=made.notes.size - tune.size {

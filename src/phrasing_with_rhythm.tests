@@ -1,3 +1,5 @@
+import ./helpers { lengths_that_fit }
+
 import ./phrasing_without_rhythm
 
 fn eighths(lengths: [Length]) -> Int { lengths.sum(length => length.eighths) }
@@ -29,8 +31,7 @@ fn every_rhythm(meter: Meter, size: Int) -> List<Rhythm> {
   }
 
   every_rhythm(meter, size - 1).flat_map(shorter => {
-    Length.all
-      .filter(length => shorter.end_offset(meter) + length.eighths <= meter.bar_eighths())
+    lengths_that_fit(shorter, meter)
       .map(length => Rhythm { ..shorter, lengths: shorter.lengths + [length] })
   })
 }

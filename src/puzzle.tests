@@ -1,13 +1,13 @@
+import ./helpers { usual }
+
 const lesson = Request {
+  ..usual,
   motif: [10, 11, 12, 14, 11],
   learned: [:higher, :backward],
   echo_count: 1,
   near_miss_count: 0,
   low: 8,
   high: 16,
-  clef: :treble,
-  scale: Scale { signature: 0 },
-  meter: :four_four,
 }
 
 const higher: List<Pitch> = [11, 12, 13, 15, 12]

@@ -1,7 +1,7 @@
 import ./compose
+import ./helpers { usual }
 import ./puzzle { Request }
 import ./rhythm { Rhythm }
-import ./scale { Scale }
 
 fn hertz(name: Str) -> Text {
   frequency(pitch.parse(name) else panic("not a note")).to_fixed(2)
@@ -30,15 +30,10 @@ test "the header gives the sizes, up to the most that the format can hold" {
 
 test "the opening motif has its rhythm, and then the usual rest" {
   request = Request {
-    motif: [28, 29, 30, 32, 29],
+    ..usual,
     learned: [:backward],
     echo_count: 1,
     near_miss_count: 0,
-    low: 26,
-    high: 35,
-    clef: :treble,
-    scale: Scale { signature: 0 },
-    meter: :four_four,
     rhythm: Rhythm { lengths: [:quarter, :dotted_quarter, :eighth, :half, :whole], offset: 6 },
   }
 
