@@ -10,6 +10,7 @@ import ./phrasing_with_rhythm { Run }
 import ./phrasing_without_rhythm
 import ./pitch { Pitch }
 import ./puzzle { NearMiss, Puzzle, Request }
+import ./range { Range }
 import ./rhythm { Meter, Phrase }
 
 pub type Refusal =
@@ -162,19 +163,19 @@ pub fn compose(request: Request, seed: u64, drafts: Int = max_drafts) -> Puzzle 
   require not request.learned.is_empty()
   claim if succeeds { result.request == request }
   claim (fails Refusal.no_room_for_cadence)
-    == (request.has_cadence and not cadence.has_room(request.low, request.high, request.scale))
+    == (request.has_cadence
+      and not cadence.has_room(request.range.low, request.range.high, request.scale))
 
-  if request.has_cadence and cadence.within(request.low, request.high, request.scale).is_empty() {
+  Range { low, high, .. } = request.range
+  if request.has_cadence and cadence.within(low, high, request.scale).is_empty() {
     fail Refusal.no_room_for_cadence
   }
 
-  if request.motif.any(note => note < request.low or note > request.high) {
-    fail Refusal.motif_out_of_range
-  }
+  if request.motif.any(note => not request.range.has(note)) { fail Refusal.motif_out_of_range }
 
   // Checked for all of them, so that a refusal doesn't depend on which ones the seed picks.
   for disguise in request.learned {
-    if motif.copies(request.motif, disguise, request.low, request.high).is_empty() {
+    if motif.copies(request.motif, disguise, low, high).is_empty() {
       fail Refusal.no_room(disguise)
     }
   }

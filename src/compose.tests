@@ -44,7 +44,7 @@ fn expect_fair(made: Puzzle, request: Request) {
     expect request.learned.all(disguise => names.has(disguise))
   }
 
-  expect notes.all(note => request.low <= note <= request.high)
+  expect notes.all(note => request.range.low <= note <= request.range.high)
 
   expect made.near_misses.size == request.near_miss_count
   for miss in made.near_misses {
@@ -124,8 +124,7 @@ test "any motif with room above it makes a fair puzzle" (
     learned: Disguise.all.filter(disguise => disguise == first or others.has(disguise)),
     echo_count: 1 + extra_echoes,
     near_miss_count,
-    low: max(bottom - 2, 0),
-    high: min(top + 2, pitch.highest),
+    range: Range(max(bottom - 2, 0), min(top + 2, pitch.highest)),
     scale,
     meter,
   }
@@ -143,7 +142,7 @@ test "every motif of three pitches makes a fair puzzle in a range of four" {
   size = each(5, 6)
   for code in 0..Int(3).pow(size) {
     tune: Motif = List.filled_by(size, i => Pitch(28 + code / Int(3).pow(i) % 3))
-    request = Request { ..usual, motif: tune, low: 28, high: 31, meter: Meter.all[code % 3] }
+    request = Request { ..usual, motif: tune, range: Range(28, 31), meter: Meter.all[code % 3] }
     expect_fair(compose(request, u64(code)), request)
     expect_fair(compose(with_some_rhythm(request, u64(code)), u64(code)), request)
   }
@@ -161,15 +160,15 @@ test "the seed decides the melody" {
 }
 
 test "says why a range won't do" {
-  expect compose(Request { ..usual, low: 29 }, 1) fails :motif_out_of_range
-  expect compose(Request { ..usual, high: 31 }, 1) fails :motif_out_of_range
-  expect compose(Request { ..usual, high: 32 }, 1) fails :no_room(:higher)
-  flat = Request { ..usual, motif: [9, 9, 9, 9, 9], learned: [:backward], low: 9, high: 9 }
+  expect compose(Request { ..usual, range: Range(29, 35) }, 1) fails :motif_out_of_range
+  expect compose(Request { ..usual, range: Range(26, 31) }, 1) fails :motif_out_of_range
+  expect compose(Request { ..usual, range: Range(26, 32) }, 1) fails :no_room(:higher)
+  flat = Request { ..usual, motif: [9, 9, 9, 9, 9], learned: [:backward], range: Range(9, 9) }
   expect compose(flat, 1) fails :too_cramped
 }
 
 // C4 to E4, where a run of D4s can't be left or entered except by a step.
-const three_notes = Request { ..usual, low: 28, high: 30 }
+const three_notes = Request { ..usual, range: Range(28, 30) }
 
 test "a motif that fits in just some orders isn't refused for its seed" {
   // The backward echo, C4 D4 D4 D4 D4, can only go on to the upside-down D4 D4 D4 D4 E4.
@@ -214,8 +213,8 @@ test "a seed gives the puzzle that it always has, with a cadence or after a dead
   requests = [
     Request { ..usual, has_cadence: true },
     rising,
-    Request { ..falling, high: 39 },
-    Request { ..rising, rhythm: ends_long, high: 39 },
+    Request { ..falling, range: Range(26, 39) },
+    Request { ..rising, rhythm: ends_long, range: Range(26, 39) },
     dead_ends,
     Request { ..dead_ends, rhythm: ends_long },
   ]
@@ -240,7 +239,7 @@ test "a copy that's a dead end is passed over for one that isn't" {
 fn can_recur(echo: List<Pitch>, request: Request) -> Bool {
   var waiting: List<List<Pitch>> = [echo], seen = Set<List<Pitch>>()
   while waiting.pop() is some(run) {
-    for next in request.low..=request.high {
+    for next in request.range.low..=request.range.high {
       following = run[1..] + [Pitch(next)]
       if following == echo { return true }
       if looks_alike(following, request.motif) or seen.has(following) { continue }
@@ -256,8 +255,8 @@ test "in two or three notes, a disguise is refused just when none of its echoes 
   (size, width, disguise) = (each(5, 6), each(2, 3), each(Disguise.all))
   for code in 0..Int(width).pow(size) {
     tune: Motif = List.filled_by(size, i => Pitch(28 + code / Int(width).pow(i) % width))
-    request = Request { ..usual, motif: tune, learned: [disguise], low: 28, high: 27 + width }
-    echoes = motif.copies(tune, disguise, request.low, request.high)
+    request = Request { ..usual, motif: tune, learned: [disguise], range: Range(28, 27 + width) }
+    echoes = motif.copies(tune, disguise, request.range.low, request.range.high)
     if echoes.is_empty() {
       expect compose(request, u64(code)) fails :no_room(_)
     } else if echoes.any(echo => can_recur(echo, request)) {
@@ -283,15 +282,14 @@ test "the disguises take turns" (extra_echoes: Few, seed: u64) {
 test "a wide leap in the motif doesn't make a wide range too cramped" {
   // Each of these echoes is spoiled if the gap before it ends with a third.
   request = each(
-    Request { ..usual, motif: [47, 19, 47, 19, 21], learned: [:higher], low: 17, high: 50 },
+    Request { ..usual, motif: [47, 19, 47, 19, 21], learned: [:higher], range: Range(17, 50) },
     Request {
       ..usual,
       motif: [66, 65, 3, 2, 4],
       learned: [:upside_down, :backward],
       echo_count: 6,
       near_miss_count: 5,
-      low: 0,
-      high: 68,
+      range: Range(0, 68),
     },
   )
   expect_fair(compose(request, 0, drafts: 1), request)
@@ -313,7 +311,7 @@ test "every motif with wide leaps that can overlap itself makes a fair puzzle at
     if not (leap <= span <= leap + 8) { continue }
     tune: Motif = heights.map(height => Pitch(2 + height - bottom))
     if not can_overlap(tune) { continue }
-    request = Request { ..usual, motif: tune, learned: [disguise], low: 0, high: span + 5 }
+    request = Request { ..usual, motif: tune, learned: [disguise], range: Range(0, span + 5) }
     expect_fair(compose(request, u64(code), drafts: 1), request)
   }
 }
@@ -338,14 +336,15 @@ test "any other motif makes a fair puzzle that walks down to home" (
   scale: Scale,
   seed: u64,
 ) {
+  bottom = tune.min() else panic("a motif has notes")
+  top = tune.max() else panic("a motif has notes")
   request = Request {
     ..usual,
     motif: tune,
     learned: [:upside_down, :backward],
     echo_count: 1 + extra_echoes,
     near_miss_count,
-    low: max((tune.min() else panic("a motif has notes")) - 11, 0),
-    high: min((tune.max() else panic("a motif has notes")) + 11, pitch.highest),
+    range: Range(max(bottom - 11, 0), min(top + 11, pitch.highest)),
     scale,
     meter,
     has_cadence: true,
@@ -357,7 +356,7 @@ test "any other motif makes a fair puzzle that walks down to home" (
 }
 
 // C4 to G4, where the cadence can only be reached from below or by a repeat.
-const five_notes = Request { ..usual, low: 28, high: 32, has_cadence: true }
+const five_notes = Request { ..usual, range: Range(28, 32), has_cadence: true }
 
 // With the notes before it, the cadence could complete a copy of any of these.
 test "a motif that has a part of the cadence makes a fair puzzle in the narrowest range" {
@@ -388,13 +387,13 @@ test "six notes of a scale aren't made by the cadence and the note before it" (s
 test "the cadence is in the octave that's nearest to the last copy" {
   home = each(7, 28, 49)
   tune: Motif = usual.motif.map(note => Pitch(note - 28 + home))
-  request = Request { ..five_notes, motif: tune, learned: [:backward], low: 0, high: 69 }
+  request = Request { ..five_notes, motif: tune, learned: [:backward], range: Range(0, 69) }
   expect compose(request, u64(each(0..4))).notes.last() == home
 }
 
 test "a range that can't hold the cadence is refused for that, whatever else it lacks" {
   (low, high) = each((28, 31), (29, 38), (28, 28))
-  expect compose(Request { ..five_notes, low, high }, 1) fails :no_room_for_cadence
+  expect compose(Request { ..five_notes, range: Range(low, high) }, 1) fails :no_room_for_cadence
 }
 
 const rising = Request { ..usual, motif: [28, 29, 30, 31, 32], has_cadence: true }
@@ -410,11 +409,12 @@ test "a cadence that's an echo is the last of the stated number" (
     ..each(
       rising,
       Request { ..rising, meter: :two_four },
-      Request { ..rising, learned: [:backward], low: 0, high: 69 },  // Only in the motif's octave.
-      Request { ..falling, high: 39 },                               // Only an octave higher.
+      Request { ..rising, learned: [:backward], range: Range(0, 69) },  // Only at its own pitch.
+      Request { ..falling, range: Range(26, 39) },                      // Only an octave higher.
       Request { ..rising, learned: [:upside_down], rhythm: ends_long },
       Request { ..rising, rhythm: ends_long.mirrored(:four_four) },
-      Request { ..rising, rhythm: ends_long, high: 39 },  // Only where it isn't backward.
+      // Only where it isn't backward.
+      Request { ..rising, rhythm: ends_long, range: Range(26, 39) },
     ),
     echo_count: 1 + extra_echoes,
     near_miss_count,
@@ -426,7 +426,7 @@ test "a cadence that's an echo is the last of the stated number" (
 }
 
 test "a cadence that's an echo takes its disguise's turn" (extra_echoes: Few, seed: u64) {
-  request = Request { ..falling, high: 39, echo_count: 1 + extra_echoes }
+  request = Request { ..falling, range: Range(26, 39), echo_count: 1 + extra_echoes }
   made = compose(request, seed)
   higher = made.echo_starts.count(start => pupil_names(made.run_at(start), request).has(:higher))
   expect higher == request.echo_count.ceil_div(3)
@@ -434,8 +434,8 @@ test "a cadence that's an echo takes its disguise's turn" (extra_echoes: Few, se
 
 test "a cadence that could be taken for an echo, but can't be one, is refused" {
   request = each(
-    falling,                         // Unchanged.
-    Request { ..falling, low: 21 },  // Unchanged, or lower.
+    falling,                                      // Unchanged.
+    Request { ..falling, range: Range(21, 35) },  // Unchanged, or lower.
     Request { ..rising, learned: [:higher] },
     Request { ..rising, motif: [29, 30, 31, 32, 33], learned: [:backward] },
     Request { ..rising, rhythm: ends_long },  // Backward, it ends on a quarter.

@@ -11,7 +11,7 @@ pub type Ending = home | cadence(octaves: List<Figure>, disguise: Disguise?)
 // Returns none if the request has a cadence that can't be in any octave.
 pub fn for_request(request: Request) -> Ending? {
   if not request.has_cadence { return :home }
-  octaves = cadence.within(request.low, request.high, request.scale)
+  octaves = cadence.within(request.range.low, request.range.high, request.scale)
     .filter_map(notes => cadence_figure(notes, request))
 
   // Any octave gives the same disguise. They all have one shape, so they're all higher or all

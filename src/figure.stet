@@ -21,7 +21,7 @@ pub fn timing_of(echo: [Pitch], request: Request) -> Rhythm? {
 }
 
 fn pick_copy(disguise: Disguise, request: Request, edit rng: Rng) -> List<Pitch> {
-  rng.choice(motif.copies(request.motif, disguise, request.low, request.high))
+  rng.choice(motif.copies(request.motif, disguise, request.range.low, request.range.high))
     else panic("every learned disguise fits the range")
 }
 
@@ -37,7 +37,7 @@ pub fn pick_near_miss(disguise: Disguise, request: Request, edit rng: Rng) -> Fi
   at = rng.below(echo.size)
   shifts = [-2, -1, -1, 1, 1, 2]
   moved = echo[at] + shifts[rng.below(shifts.size)]
-  if moved < request.low or moved > request.high { return none }
+  if not request.range.has(moved) { return none }
   var notes = copy echo
   notes[at] = moved
   if motif.resembles(notes, request.motif) { return none }
@@ -47,7 +47,7 @@ pub fn pick_near_miss(disguise: Disguise, request: Request, edit rng: Rng) -> Fi
 // Returns the scale's nearest home note, or the note itself if the range has none.
 pub fn home_near(note: Pitch, request: Request) -> Figure {
   var homes = List<Pitch>()
-  for step in request.low..=request.high {
+  for step in request.range.low..=request.range.high {
     if pitch.letter_of(step) == request.scale.tonic() { homes.push(step) }
   }
 

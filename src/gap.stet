@@ -3,6 +3,7 @@ import random { Rng }
 import ./motif { Motif }
 import ./pitch { Pitch }
 import ./puzzle { Request, widest_move }
+import ./range { Range }
 
 const repairs_per_note = 4
 
@@ -14,9 +15,9 @@ table ease(distance: Int) -> F64 {
 }
 
 // Returns the notes in the range that can follow `previous`, and reach `target` in `moves` more.
-fn choices(previous: Pitch, target: Pitch, moves: Int, request: Request) -> List<Pitch> {
+fn choices(previous: Pitch, target: Pitch, moves: Int, range: Range) -> List<Pitch> {
   var notes = List<Pitch>()
-  for note in max(request.low, previous - widest_move)..=min(request.high, previous + widest_move) {
+  for note in max(range.low, previous - widest_move)..=min(range.high, previous + widest_move) {
     if (target - note).abs() <= moves * widest_move { notes.push(note) }
   }
 
@@ -27,7 +28,7 @@ fn choices(previous: Pitch, target: Pitch, moves: Int, request: Request) -> List
 fn walk(edit notes: List<Pitch>, size: Int, target: Pitch, request: Request, edit rng: Rng) {
   for moves in reverse 1..size + 1 {
     previous = notes[notes.size - 1]
-    candidates = choices(previous, target, moves, request)
+    candidates = choices(previous, target, moves, request.range)
     weights = candidates.map(note => {
       distance = (target - note).abs()
 
@@ -55,7 +56,8 @@ fn repair(edit notes: List<Pitch>, first: Int, end: Int, request: Request, edit 
   for _ in 0..repairs_per_note * (end - first) {
     start = find_accident(notes, first, end, request.motif) else return true
     at = rng.between(max(start, first), min(start + request.motif.size, end) - 1)
-    others = choices(notes[at - 1], notes[at + 1], 1, request).filter(note => note != notes[at])
+    others =
+      choices(notes[at - 1], notes[at + 1], 1, request.range).filter(note => note != notes[at])
     if rng.choice(others) is some(note) { notes[at] = note }
   }
 

@@ -7,8 +7,7 @@ const rising = Request {
   learned: [:higher],
   echo_count: 1,
   near_miss_count: 0,
-  low: 0,
-  high: 69,
+  range: Range(0, 69),
 }
 
 test "an accidental copy is repaired, by moving only notes of the gap" (seed: u32) {
@@ -38,7 +37,7 @@ test "any two notes can be joined, by steps and thirds that make no copy" {
 }
 
 test "gives up when every filling is a copy" {
-  flat = Request { ..rising, motif: [9, 9, 9, 9, 9], low: 9, high: 9 }
+  flat = Request { ..rising, motif: [9, 9, 9, 9, 9], range: Range(9, 9) }
   var rng = random.new(1)
   expect fill(flat.motif, flat.motif, 2, flat, edit rng) is none
 }

@@ -1,18 +1,17 @@
 // What the tests of several modules share.
 import ./motif { Disguise }
 import ./puzzle { Request }
+import ./range { Range }
 import ./rhythm { Length, Meter, Rhythm }
 import ./scale { Scale }
 
-// What C4 D4 E4 G4 D4 asks for, with no options. A test changes the parts that it's about.
+// C4 D4 E4 G4 D4 in A3-C5, with the default counts. A test changes the parts that it's about.
 pub const usual = Request {
   motif: [28, 29, 30, 32, 29],
   learned: Disguise.all,
   echo_count: 5,
   near_miss_count: 3,
-  low: 26,
-  high: 35,
-  clef: :treble,
+  range: Range(26, 35),
   scale: Scale { signature: 0 },
   meter: :four_four,
 }

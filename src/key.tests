@@ -1,6 +1,7 @@
 import ./compose
 import ./helpers { usual }
 import ./puzzle { Request }
+import ./range { Range }
 import ./rhythm { Rhythm }
 
 test "numbers the echoes in order, and gives identical disguises one bracket" {
@@ -9,8 +10,7 @@ test "numbers the echoes in order, and gives identical disguises one bracket" {
     motif: [10, 11, 12, 13, 14],
     echo_count: 3,
     near_miss_count: 1,
-    low: 8,
-    high: 16,
+    range: Range(8, 16),
   }
 
   parts: List<List<Pitch>> = [
@@ -43,8 +43,7 @@ test "a near miss is labeled backward just if it has the mirrored rhythm" (seed:
     learned: Disguise.all.filter(disguise => disguise != :higher),
     echo_count: 2,
     near_miss_count: 4,
-    low: 10,
-    high: 14,
+    range: Range(10, 14),
     rhythm: Rhythm { lengths: [:eighth, :eighth, :eighth, :eighth, :half] },
   }
 

@@ -4,9 +4,9 @@ import ./cadence
 import ./motif { Disguise, Motif }
 import ./pitch { Pitch, Spelling }
 import ./puzzle { EchoCount, NearMissCount, Request }
+import ./range { Range }
 import ./rhythm { Length, Meter, Rhythm }
 import ./scale { Scale }
-import ./staff { Clef }
 
 // Hides a motif of five or six notes, such as C4 D4 E4 G4 D4, in a melody, and prints the puzzle
 // as an SVG page. If you name no disguise, it uses all three. A near miss is a copy that has one
@@ -96,24 +96,6 @@ fn Options.motif_rhythm(self, tune: Motif, meter: Meter) -> Rhythm? {
   timing
 }
 
-// Leaves two steps below the motif and three above, and at least an octave, so it has a home note.
-fn default_range(tune: Motif) -> (Pitch, Pitch) {
-  claim every note in tune { result.0 <= note <= result.1 }
-  claim result.1 - result.0 >= 7
-
-  bottom = tune.min() else panic("a motif has notes")
-  top = tune.max() else panic("a motif has notes")
-  low = (bottom - 2).clamp(0, pitch.highest - pitch.steps_per_octave)
-  (low, min(max(top + 3, low + pitch.steps_per_octave), pitch.highest))
-}
-
-// The clef is chosen before the range grows, so that a cadence never changes it.
-fn default_range_and_clef(tune: Motif, scale: Scale, has_cadence: Bool) -> (Pitch, Pitch, Clef) {
-  (bottom, top) = default_range(tune)
-  (low, high) = if has_cadence { cadence.make_room(bottom, top, scale) } else { (bottom, top) }
-  (low, high, staff.clef_for(bottom, top))
-}
-
 // The staff shows no accidentals, so a typed note that isn't in the scale would be changed.
 fn choose_scale(name: Text?, notes: [Spelling]) -> Scale {
   if name is not some(text) {
@@ -143,6 +125,11 @@ fn Options.names(self, disguise: Disguise) -> Bool {
   }
 }
 
+fn Options.learned(self) -> List<Disguise> {
+  named = Disguise.all.filter(disguise => @names(disguise))
+  if named.is_empty() { Disguise.all } else { named }
+}
+
 pub fn Options.request(self) -> Request {
   claim if succeeds {
     result.echo_count == @echoes and result.near_miss_count == @near_misses
@@ -168,7 +155,7 @@ pub fn Options.request(self) -> Request {
   // A cadence is never dropped or made up, and the default range has room for it.
   claim if succeeds { result.has_cadence == @cadence }
   claim if succeeds and @cadence and @range is none {
-    cadence.has_room(result.low, result.high, result.scale)
+    cadence.has_room(result.range.low, result.range.high, result.scale)
   }
 
   typed = @notes.join(" ").replace(",", " ").words().list().map(word => parse_note(word))
@@ -177,28 +164,30 @@ pub fn Options.request(self) -> Request {
   }
 
   ends: List<Spelling> = if @range is some(text) { parse_range(text) } else { [] }
-  named = Disguise.all.filter(disguise => @names(disguise))
   chosen_scale = choose_scale(@scale, typed + ends)
-  (low, high, clef) = if ends is [first, last] {
-    (first.pitch, last.pitch, staff.clef_for(first.pitch, last.pitch))
-  } else {
-    default_range_and_clef(tune, chosen_scale, @cadence)
-  }
-
+  default_range = range.default_for(tune, chosen_scale, @cadence)
+  chosen_range = if ends is [low, high] { Range(low.pitch, high.pitch) } else { default_range }
   meter = rhythm.parse_meter(@meter)
     else fail Mistake { message: "--meter has to be 2/4, 3/4 or 4/4" }
   Request {
     motif: tune,
-    learned: if named.is_empty() { Disguise.all } else { named },
+    learned: @learned(),
     echo_count: @echoes,
     near_miss_count: @near_misses,
-    low,
-    high,
-    clef,
+    range: chosen_range,
+    is_default_range: chosen_range == default_range,
     scale: chosen_scale,
     meter,
     rhythm: @motif_rhythm(tune, meter),
     has_cadence: @cadence,
+  }
+}
+
+// A class may read only one clef.
+pub proof fn cadence_never_changes_clef(given: Options) {
+  claim if Options { ..given, cadence: true }.request() returns with_cadence
+      and Options { ..given, cadence: false }.request() returns without {
+    with_cadence.staff().clef == without.staff().clef
   }
 }
 
@@ -214,11 +203,7 @@ pub fn arguments_for(request: Request, seed: u64) -> List<Text> {
   parts.push("--near-misses {request.near_miss_count}")
 
   // A default range is left out, since typing one that grew for a cadence could change the clef.
-  if (request.low, request.high, request.clef)
-      != default_range_and_clef(request.motif, request.scale, request.has_cadence) {
-    parts.push("--range {request.range_text()}")
-  }
-
+  if not request.is_default_range { parts.push("--range {request.range_text()}") }
   parts.push("--scale {request.scale.short_name()}")
   parts.push("--meter {request.meter.text()}")
   if request.rhythm is some(timing) {

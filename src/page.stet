@@ -3,9 +3,9 @@ import markup
 import ./glyphs
 import ./key
 import ./motif { Disguise }
-import ./options { Options }
+import ./options
 import ./puzzle { Puzzle, Request }
-import ./staff { Line, Staff }
+import ./staff { Line }
 
 // A finished page, and how long it is in millimeters.
 pub data Page { svg: Text, length: Int }
@@ -41,18 +41,8 @@ table sketch(disguise: Disguise) -> [Int; 4] {
   :backward    => [1, -3, -7, 7]
 }
 
-fn staff_for(request: Request) -> Staff { Staff { clef: request.clef, scale: request.scale } }
-
-// A class may read only one clef.
-pub proof fn cadence_never_changes_clef(given: Options) {
-  claim if Options { ..given, cadence: true }.request() returns with_cadence
-      and Options { ..given, cadence: false }.request() returns without {
-    staff_for(with_cadence).clef == staff_for(without).clef
-  }
-}
-
 // How wide the bars of any line can be without being squeezed.
-pub fn room_for_bars(request: Request) -> Int { staff_for(request).room_for_bars(line_width) }
+pub fn room_for_bars(request: Request) -> Int { request.staff().room_for_bars(line_width) }
 
 fn draw_sketch(heights: [Int], ink: Str) -> Html {
   var marks = List<Html>()
@@ -80,9 +70,9 @@ fn draw_legend_row(disguise: Disguise) -> Html {
 // Draws the motif beside the disguises to look for, and returns that with its height.
 fn draw_motif(request: Request) -> (Html, Int) {
   line = if request.rhythm is some(timing) {
-    staff_for(request).draw_rhythm(request.motif, timing, request.meter, motif_width)
+    request.staff().draw_rhythm(request.motif, timing, request.meter, motif_width)
   } else {
-    staff_for(request).draw_pitches(request.motif, motif_width)
+    request.staff().draw_pitches(request.motif, motif_width)
   }
 
   var legend = List<Html>()
@@ -128,7 +118,7 @@ fn draw_melody(made: Puzzle) -> List<Line> {
   for bars in made.phrases {
     end = first + bars.sum(bar => bar.size)
     lines.push(
-      staff_for(made.request).draw_bars(
+      made.request.staff().draw_bars(
         made.notes[first..end],
         bars,
         line_width,
@@ -251,7 +241,7 @@ pub fn answer_key(made: Puzzle, seed: u64) -> Page {
     }
 
     edit line = lines[row]
-    heights = made.run_at(mark.start).map(note => staff_for(made.request).y(note))
+    heights = made.run_at(mark.start).map(note => made.request.staff().y(note))
     drawing =
       mark.draw(line.xs[mark.start - first..][..heights.size], heights, line.top, line.bottom)
     line.marks.insert(0, drawing)  // Behind the notes.

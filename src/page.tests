@@ -2,6 +2,7 @@ import ./compose
 import ./helpers { Few, usual }
 import ./motif { Motif }
 import ./pitch { Pitch }
+import ./range { Range }
 import ./rhythm { Meter, Rhythm }
 import ./scale { Scale }
 
@@ -78,7 +79,7 @@ test "a row of the legend has its disguise's name, words and sketch" {
 const london_bridge = Request {
   ..usual,
   motif: [32, 33, 32, 31, 30, 31],
-  low: 28,
+  range: Range(28, 35),
   rhythm: Rhythm { lengths: [:dotted_quarter, :eighth, :quarter, :quarter, :quarter, :quarter] },
 }
 

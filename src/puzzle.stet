@@ -3,9 +3,10 @@
 import ./cadence
 import ./motif { Disguise, Motif }
 import ./pitch { Pitch }
+import ./range { Range }
 import ./rhythm { Length, Meter, Phrase, Rhythm }
 import ./scale { Scale }
-import ./staff { Clef }
+import ./staff { Staff }
 
 pub const max_count = 100
 
@@ -18,9 +19,8 @@ pub data Request {
   learned: List<Disguise>,
   echo_count: EchoCount,
   near_miss_count: NearMissCount,
-  low: Pitch,
-  high: Pitch,
-  clef: Clef,
+  range: Range,
+  is_default_range: Bool = false,  // Whether it would have this range and clef without --range.
   scale: Scale,
   meter: Meter,
   rhythm: Rhythm? = none,  // The motif's, if it has one.
@@ -49,7 +49,7 @@ pub type Puzzle {
   }
   claim rhythm.are_full(@phrases, @request.meter)
   claim rhythm.note_count_of(@phrases) == @notes.size
-  claim every note in @notes { @request.low <= note <= @request.high }
+  claim every note in @notes { @request.range.low <= note <= @request.range.high }
   claim @near_misses.size == @request.near_miss_count
   claim every miss in @near_misses {
     is_near(miss, window(@notes, miss.start, @request), @request)
@@ -150,8 +150,10 @@ spec fn keeps_rhythm(lengths: [Length], start: Int, echo: [Pitch], request: Requ
     }
 }
 
+pub fn Request.staff(self) -> Staff { Staff { clef: @range.clef, scale: @scale } }
+
 pub fn Request.range_text(self) -> Text {
-  "{@scale.spell(@low).text()}-{@scale.spell(@high).text()}"
+  "{@scale.spell(@range.low).text()}-{@scale.spell(@range.high).text()}"
 }
 
 // Returns the learned disguises that turn the motif into these notes.
@@ -275,7 +277,7 @@ pub fn Puzzle.checked(
 
   echo_starts = find_echoes(notes, request)
   if echo_starts.size != request.echo_count { fail BrokenRule.echo_count }
-  if notes.any(note => note < request.low or note > request.high) { fail BrokenRule.range }
+  if notes.any(note => not request.range.has(note)) { fail BrokenRule.range }
   if near_misses.size != request.near_miss_count
       or not near_misses.all(miss => miss.is_in(notes, request)) {
     fail BrokenRule.near_miss

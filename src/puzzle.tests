@@ -6,8 +6,7 @@ const lesson = Request {
   learned: [:higher, :backward],
   echo_count: 1,
   near_miss_count: 0,
-  low: 8,
-  high: 16,
+  range: Range(8, 16),
 }
 
 const higher: List<Pitch> = [11, 12, 13, 15, 12]
@@ -139,7 +138,7 @@ test "a near miss has to have the rhythm of the echo that it spoils" {
 }
 
 test "a cadence has to walk down five notes to home, which fills its bar" {
-  request = Request { ..lesson, low: 7, has_cadence: true }
+  request = Request { ..lesson, range: Range(7, 16), has_cadence: true }
   notes = higher + [10, 10, 11, 10, 9, 8, 7]
   expect check(request, notes) == [0]
   expect check(Request { ..request, scale: Scale { signature: 1 } }, notes) fails :cadence
