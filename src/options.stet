@@ -1,4 +1,4 @@
-// The command line, and the request that it stands for.
+// The command line, and the request that it stands for. foot.stet writes a request back as options.
 import cli
 import ./cadence
 import ./motif { Disguise, Motif }
@@ -189,29 +189,4 @@ pub proof fn cadence_never_changes_clef(given: Options) {
       and Options { ..given, cadence: false }.request() returns without {
     with_cadence.staff().clef == without.staff().clef
   }
-}
-
-// Returns what to type to get this request and seed again: the motif, and then each option with its
-// value. None of it needs quotes in a shell.
-pub fn arguments_for(request: Request, seed: u64) -> List<Text> {
-  var parts: List<Text> = [request.motif.map(note => request.scale.spell(note).text()).join(" ")]
-  if request.learned != Disguise.all {
-    parts.append(request.learned.map(disguise => "--{disguise.name.replace("_", "-")}"))
-  }
-
-  parts.push("--echoes {request.echo_count}")
-  parts.push("--near-misses {request.near_miss_count}")
-
-  // A default range is left out, since typing one that grew for a cadence could change the clef.
-  if not request.is_default_range { parts.push("--range {request.range_text()}") }
-  parts.push("--scale {request.scale.short_name()}")
-  parts.push("--meter {request.meter.text()}")
-  if request.rhythm is some(timing) {
-    parts.push("--rhythm {timing.lengths.map(length => length.text).join(",")}")
-    parts.push("--first-beat {1 + timing.offset / rhythm.eighths_per_beat}")
-  }
-
-  if request.has_cadence { parts.push("--cadence") }
-  parts.push("--seed {seed}")
-  parts
 }

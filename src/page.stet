@@ -1,30 +1,29 @@
 // Lays out the printed page, as SVG.
 import markup
+import ./foot
 import ./glyphs
 import ./key
 import ./motif { Disguise }
-import ./options
 import ./puzzle { Puzzle, Request }
 import ./staff { Line }
 
 // A finished page, and how long it is in millimeters.
 pub data Page { svg: Text, length: Int }
 
+// A4, in millimeters.
+const a4_width = 210
 pub const a4_length = 297
 
-// The page is A4, at 30 units to 7 mm. It grows longer if the melody needs more room.
+// The rest are in the drawing's own units. A page grows longer than A4 if the melody needs room.
 const page_width = 900
-const min_page_height = 1273
+const min_page_height = (a4_length * page_width).ceil_div(a4_width)
 const margin = 55
 const line_width = page_width - 2 * margin
 const motif_width = 330
 const header_top = 150
-const footer_height = 70
 const min_between_lines = 44  // Enough for a bracket with two rows of labels.
 const max_between_lines = 84
 const legend_row_height = 40
-const foot_row_height = 14
-const letters_per_foot_row = 108  // At size 12, a fixed-width letter is just over 7.2 wide.
 
 table explanation(disguise: Disguise) -> Str {
   :higher      => "Same moves, same sizes, from a higher note."
@@ -148,47 +147,12 @@ fn stack(lines: [Line], room: Int) -> (Html, Int) {
   (Html.join(drawn), lines.size * spacing)
 }
 
-// Breaks the line to type between its options. Each later row begins with the space before its
-// first option, so the rows join up again when they're copied.
-fn wrap(parts: [Text]) -> List<Text> {
-  var rows: List<Text> = [parts[0]]
-  for part in parts[1..] {
-    if rows[rows.size - 1].size + 1 + part.size > letters_per_foot_row { rows.push("") }
-    rows[rows.size - 1].add(" {part}")
-  }
-
-  rows
-}
-
-// Draws the settings and any footnote, and under them the line that makes the page again.
-fn draw_foot(request: Request, seed: u64, footnote: Str?, page_height: Int) -> Html {
-  rows = wrap(options.arguments_for(request, seed))
-
-  // A second row pushes the foot up, since printers can't reach the paper's edge.
-  y = page_height - max(40, 24 + rows.size * foot_row_height)
-  note: Html = if footnote is some(words) {
-    "<text x='{page_width - margin}' y='{y}' font-size='12' text-anchor='end'>{words}</text>"
-  } else {
-    ""
-  }
-
-  var line = List<Html>()
-  for at, row in rows {
-    line.push("<tspan x='{margin}' y='{y + (at + 1) * foot_row_height}'>{row}</tspan>")
-  }
-
-  """
-    <text x="{margin}" y="{y}" font-size="12" fill="#666">{request.scale.name()}, range {request.range_text()}, seed {seed}</text>{note}
-    <text class="again" x="{margin}" y="{y + foot_row_height}" font-family="Menlo, Consolas, Liberation Mono, monospace" font-size="12" fill="#333">{line}</text>
-    """
-}
-
 fn draw_page(request: Request, seed: u64, subtitle: Html, lines: [Line], footnote: Str?) -> Page {
   (motif_drawing, motif_height) = draw_motif(request)
   task_top = header_top + motif_height + 44
   melody_top = task_top + 30
-  (melody, melody_height) = stack(lines, min_page_height - footer_height - melody_top)
-  height = max(melody_top + melody_height + footer_height, min_page_height)
+  (melody, melody_height) = stack(lines, min_page_height - foot.height - melody_top)
+  height = max(melody_top + melody_height + foot.height, min_page_height)
   drawing: Html = """
     <rect width="{page_width}" height="{height}" fill="#fff"/>
     <text x="{margin}" y="90" font-family="Georgia, Liberation Serif, serif" font-size="36" font-weight="bold">Find the Tune’s Echoes</text>
@@ -197,14 +161,15 @@ fn draw_page(request: Request, seed: u64, subtitle: Html, lines: [Line], footnot
     {glyphs.at(margin, header_top, motif_drawing)}
     {glyphs.at(margin, task_top, draw_task(request))}
     {glyphs.at(margin, melody_top, melody)}
-    {draw_foot(request, seed, footnote, height)}
+    {foot.draw(request, seed, footnote, left: margin, right: page_width - margin, bottom: height)}
     """
 
+  length = height * a4_width / page_width
+
   // An Html can't have a style inside an svg, so the frame is plain text.
-  length = height * 7 / 30
   svg = """
-    <svg xmlns="http://www.w3.org/2000/svg" width="210mm" height="{length}mm" viewBox="0 0 {page_width} {height}" font-family="Helvetica, Arial, Liberation Sans, sans-serif" font-size="15">
-    <style>@page \{ size: 210mm {length}mm; margin: 0 }</style>
+    <svg xmlns="http://www.w3.org/2000/svg" width="{a4_width}mm" height="{length}mm" viewBox="0 0 {page_width} {height}" font-family="Helvetica, Arial, Liberation Sans, sans-serif" font-size="15">
+    <style>@page \{ size: {a4_width}mm {length}mm; margin: 0 }</style>
     {drawing.xml()}
     </svg>
     """
