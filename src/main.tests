@@ -7,6 +7,12 @@ import ./rhythm { Length, Meter, Rhythm }
 import ./scale { Scale }
 
 const tune = "C4 D4 E4 G4 D4"
+const london_bridge = "G4 A4 G4 F4 E4 F4 --rhythm q.,e,q,q,q,q"
+const birthday = "G4 G4 A4 G4 C5 B4 --rhythm e,e,q,q,q,h --meter 3/4 --first-beat 3"
+
+const long_page =
+  "C4 F4 E4 F4 A4 G4 --scale F --rhythm q,q.,e,q,q,q. --first-beat 4 --cadence --seed 3"
+
 const warning = "Beware of near misses, which have one wrong note."
 const chance_note = "Near misses that came about by chance are not marked."
 
@@ -18,6 +24,21 @@ fn length_of(svg: Str) -> Int {
     svg.split_text(" height=\"").get(1)?.cut('m').0.to_int() else panic("the page has no length")
   expect svg.contains("<style>@page \{ size: 210mm {length}mm; margin: 0 }</style>")
   length
+}
+
+// Returns the line to type from the foot of a page, whether or not it wraps.
+fn line_at_foot(svg: Str) -> Text {
+  (_, some(rest)) = svg.cut_text("<text class=\"again\"") else panic("the foot has no line to type")
+  (inside, _) = rest.cut_text("</text>")
+  inside.split('<').map(piece => copy (piece.cut('>').1 else "")).join("")
+}
+
+fn scale_notice(name: Str) -> Text {
+  "echoes: --cadence walks down to the home note of {name}, the simplest major scale that fits: --scale chooses another\n"
+}
+
+fn length_notice(millimeters: Int) -> Text {
+  "echoes: the page is {millimeters} mm long, which is longer than A4: print it to PDF and fit that to the paper, or ask for fewer echoes or near misses\n"
 }
 
 // All that a teacher has to be told about the worksheet that these arguments made.
@@ -42,67 +63,6 @@ fn saved_pages(arguments: Str) -> (Text, Text) {
   expect ended.stderr == notices_for(arguments, worksheet)
     and length_of(key) == length_of(worksheet)
   (worksheet, key)
-}
-
-test "prints a puzzle, or saves the same one" with scenarios {
-  with_tool(() => {
-    printed = run_command("{tune} --seed 7")
-    expect printed.exit_code == 0 and printed.stdout.starts_with("<svg ")
-    expect printed.stdout.contains("C major, range A3-C5, seed 7<")
-    expect run_command("c4,d4,e4,g4,d4 --seed 7 -o puzzle.svg") == CommandResult {}
-    expect read_file("puzzle.svg") == printed.stdout
-  })
-}
-
-test "the seed on either page makes both pages again" with scenarios {
-  with_tool(() => {
-    first = saved_pages(tune)
-    for svg in [first.0, first.1] {
-      (seed, _) = svg.split_text(", seed ").get(1)?.cut('<') else panic("the page has no seed")
-      expect saved_pages("{tune} --seed {seed}") == first
-    }
-  })
-}
-
-// Returns the line to type from the foot of a page, whether or not it wraps.
-fn line_at_foot(svg: Str) -> Text {
-  (_, some(rest)) = svg.cut_text("<text class=\"again\"") else panic("the foot has no line to type")
-  (inside, _) = rest.cut_text("</text>")
-  inside.split('<').map(piece => copy (piece.cut('>').1 else "")).join("")
-}
-
-test "a key that's made with an option forgotten has another foot than the worksheet"
-    with scenarios {
-  with_tool(() => {
-    (worksheet, key) = saved_pages("{tune} --near-misses 2 --seed 1")
-    (_, wrong_key) = saved_pages("{tune} --seed 1")
-    expect line_at_foot(wrong_key) != line_at_foot(worksheet)
-    expect saved_pages(line_at_foot(worksheet)).1 == key
-  })
-}
-
-test "the foot's line is the motif, the options and the seed, however they were typed"
-    with scenarios {
-  longest = "C#4 D#4 E#4 G#4 F#4 D#4 --echoes 3 --near-misses 1 --range A#3-D#5 --scale A#m --meter 3/4 --rhythm q,q.,e,q,q,h --first-beat 3 --cadence --seed 18446744073709551615"
-  (arguments, line) = each(
-    (
-      "--seed=01 c4,d4 e4,g4,d4",
-      "{tune} --echoes 5 --near-misses 3 --scale C --meter 4/4 --seed 1",
-    ),
-    (
-      "A3 B3 C4 A3 A3 --scale C --cadence --seed 1",  // Typing its range would change the clef.
-      "A3 B3 C4 A3 A3 --echoes 5 --near-misses 3 --scale C --meter 4/4 --cadence --seed 1",
-    ),
-    (
-      "{tune} --range A3-C5 --seed 1",  // That's the default.
-      "{tune} --echoes 5 --near-misses 3 --scale C --meter 4/4 --seed 1",
-    ),
-    ("{longest} --higher --upside-down --backward --sound t.wav", copy longest),
-  )
-  with_tool(() => {
-    (worksheet, _) = saved_pages(arguments)
-    expect line_at_foot(worksheet) == line and length_of(worksheet) == 297
-  })
 }
 
 // Near middle C, so that either clef may come up.
@@ -162,6 +122,124 @@ fn is_refused(arguments: Str) -> Bool {
   ended.exit_code != 0
 }
 
+// ---- What the pages show ----
+
+test "the options reach the page" with scenarios {
+  with_tool(() => {
+    (svg, key) = saved_pages(
+      "E4 F#4 G4 B4 A4 F#4 --backward --echoes 2 --near-misses 0 --range D4-E5 --scale Em --meter 3/4"
+    )
+    expect svg.contains(">2 echoes<")
+      and svg.contains("E minor, range D4-E5")
+      and svg.contains(">3</text>")
+    expect svg.contains(">backward<") and not svg.contains(">higher<")
+    expect not key.contains(">near miss (")
+  })
+}
+
+test "both pages say that an echo's moves keep their sizes" with scenarios {
+  with_tool(() => {
+    // Notes 4 to 8 are A4 G4 F4 E4 F4, which goes the opposite way at each move but is no echo.
+    (worksheet, key) = saved_pages("{tune} --seed 1")
+    for svg in [worksheet, key] {
+      expect svg.contains(">Same moves, same sizes, from a higher note.<")
+      expect svg.contains(">Opposite moves, same sizes, from any note.<")
+    }
+  })
+}
+
+test "both pages warn of the near misses that are planted by default" with scenarios {
+  with_tool(() => {
+    (worksheet, key) = saved_pages("{tune} --seed 7")
+    expect worksheet.contains(warning) and key.contains(warning)
+  })
+}
+
+test "warns of near misses even if none is planted, since some come by chance" with scenarios {
+  with_tool(() => {
+    // Notes 2 to 6 are D4 E4 F4 D4 E4, which is one note from the echo D4 E4 F4 A4 E4.
+    (worksheet, key) = saved_pages("{tune} --near-misses 0 --seed 1")
+    expect worksheet.contains(warning) and key.contains(warning)
+    expect key.contains(chance_note) and not worksheet.contains(chance_note)
+  })
+}
+
+test "with --cadence, both pages show the range that was used" with scenarios {
+  (arguments, range) = each(
+    ("{tune} --seed 1 --sound t.wav", "A3-C5"),
+    ("E4 F#4 G4 B4 A4 F#4 --scale Em --meter 3/4 --seed 2", "C4-E5"),
+    ("C4 F4 E4 F4 A4 G4 --scale F --rhythm q,q.,e,q,q,q. --first-beat 4 --seed 3", "A3-D5"),
+    ("{birthday} --seed 4", "E4-G5"),                     // A step up is fewer than two down.
+    ("B4 A4 G4 A4 B4 B4 --meter 2/4 --seed 5", "C4-E5"),  // Two steps either way.
+    ("C4 D4 E4 D4 D4 --range C4-G4 --echoes 100 --near-misses 100 --seed 6", "C4-G4"),
+  )
+  with_tool(() => {
+    (worksheet, key) = saved_pages("{arguments} --cadence")
+    expect worksheet.contains(", range {range}, ") and key.contains(", range {range}, ")
+  })
+}
+
+test "with the rhythm of a usual tune, nine seeds in ten fit A4" with scenarios {
+  arguments = each(london_bridge, birthday)
+  with_tool(() => {
+    pages = List.filled_by(50, seed => run_command("{arguments} --seed {seed}").stdout)
+    expect pages.count(svg => svg.contains("height=\"297mm\"")) >= 45
+  })
+}
+
+// ---- Making a puzzle again ----
+
+test "both pages show the seed that was given" with scenarios {
+  with_tool(() => {
+    (worksheet, key) = saved_pages("E4 F#4 G4 B4 A4 F#4 --scale Em --meter 3/4 --seed 123456")
+    expect worksheet.contains(", seed 123456<") and key.contains(", seed 123456<")
+  })
+}
+
+test "the seed on either page makes both pages again" with scenarios {
+  with_tool(() => {
+    first = saved_pages(tune)
+    for svg in [first.0, first.1] {
+      (seed, _) = svg.split_text(", seed ").get(1)?.cut('<') else panic("the page has no seed")
+      expect saved_pages("{tune} --seed {seed}") == first
+    }
+  })
+}
+
+test "a key that's made with an option forgotten has another foot than the worksheet"
+    with scenarios {
+  with_tool(() => {
+    (worksheet, key) = saved_pages("{tune} --near-misses 2 --seed 1")
+    (_, wrong_key) = saved_pages("{tune} --seed 1")
+    expect line_at_foot(wrong_key) != line_at_foot(worksheet)
+    expect saved_pages(line_at_foot(worksheet)).1 == key
+  })
+}
+
+test "the foot's line is the motif, the options and the seed, however they were typed"
+    with scenarios {
+  longest = "C#4 D#4 E#4 G#4 F#4 D#4 --echoes 3 --near-misses 1 --range A#3-D#5 --scale A#m --meter 3/4 --rhythm q,q.,e,q,q,h --first-beat 3 --cadence --seed 18446744073709551615"
+  (arguments, line) = each(
+    (
+      "--seed=01 c4,d4 e4,g4,d4",
+      "{tune} --echoes 5 --near-misses 3 --scale C --meter 4/4 --seed 1",
+    ),
+    (
+      "A3 B3 C4 A3 A3 --scale C --cadence --seed 1",  // Typing its range would change the clef.
+      "A3 B3 C4 A3 A3 --echoes 5 --near-misses 3 --scale C --meter 4/4 --cadence --seed 1",
+    ),
+    (
+      "{tune} --range A3-C5 --seed 1",  // That's the default.
+      "{tune} --echoes 5 --near-misses 3 --scale C --meter 4/4 --seed 1",
+    ),
+    ("{longest} --higher --upside-down --backward --sound t.wav", copy longest),
+  )
+  with_tool(() => {
+    (worksheet, _) = saved_pages(arguments)
+    expect line_at_foot(worksheet) == line and length_of(worksheet) == 297
+  })
+}
+
 test "the line at the foot of either page makes both again" (lesson: Lesson) with scenarios {
   with_tool(() => {
     if is_refused(lesson.arguments()) { return }
@@ -194,70 +272,7 @@ test "a seed gives the pages and the sound that it always has" with scenarios {
   })
 }
 
-test "both pages show the seed that was given" with scenarios {
-  with_tool(() => {
-    (worksheet, key) = saved_pages("E4 F#4 G4 B4 A4 F#4 --scale Em --meter 3/4 --seed 123456")
-    expect worksheet.contains(", seed 123456<") and key.contains(", seed 123456<")
-  })
-}
-
-test "both pages warn of the near misses that are planted by default" with scenarios {
-  with_tool(() => {
-    (worksheet, key) = saved_pages("{tune} --seed 7")
-    expect worksheet.contains(warning) and key.contains(warning)
-  })
-}
-
-test "both pages say that an echo's moves keep their sizes" with scenarios {
-  with_tool(() => {
-    // Notes 4 to 8 are A4 G4 F4 E4 F4, which goes the opposite way at each move but is no echo.
-    (worksheet, key) = saved_pages("{tune} --seed 1")
-    for svg in [worksheet, key] {
-      expect svg.contains(">Same moves, same sizes, from a higher note.<")
-      expect svg.contains(">Opposite moves, same sizes, from any note.<")
-    }
-  })
-}
-
-test "the options reach the page" with scenarios {
-  with_tool(() => {
-    (svg, key) = saved_pages(
-      "E4 F#4 G4 B4 A4 F#4 --backward --echoes 2 --near-misses 0 --range D4-E5 --scale Em --meter 3/4"
-    )
-    expect svg.contains(">2 echoes<")
-      and svg.contains("E minor, range D4-E5")
-      and svg.contains(">3</text>")
-    expect svg.contains(">backward<") and not svg.contains(">higher<")
-    expect not key.contains(">near miss (")
-  })
-}
-
-test "warns of near misses even if none is planted, since some come by chance" with scenarios {
-  with_tool(() => {
-    // Notes 2 to 6 are D4 E4 F4 D4 E4, which is one note from the echo D4 E4 F4 A4 E4.
-    (worksheet, key) = saved_pages("{tune} --near-misses 0 --seed 1")
-    expect worksheet.contains(warning) and key.contains(warning)
-    expect key.contains(chance_note) and not worksheet.contains(chance_note)
-  })
-}
-
-const london_bridge = "G4 A4 G4 F4 E4 F4 --rhythm q.,e,q,q,q,q"
-const birthday = "G4 G4 A4 G4 C5 B4 --rhythm e,e,q,q,q,h --meter 3/4 --first-beat 3"
-
-test "with the rhythm of a usual tune, nine seeds in ten fit A4" with scenarios {
-  arguments = each(london_bridge, birthday)
-  with_tool(() => {
-    pages = List.filled_by(50, seed => run_command("{arguments} --seed {seed}").stdout)
-    expect pages.count(svg => svg.contains("height=\"297mm\"")) >= 45
-  })
-}
-
-const long_page =
-  "C4 F4 E4 F4 A4 G4 --scale F --rhythm q,q.,e,q,q,q. --first-beat 4 --cadence --seed 3"
-
-fn length_notice(millimeters: Int) -> Text {
-  "echoes: the page is {millimeters} mm long, which is longer than A4: print it to PDF and fit that to the paper, or ask for fewer echoes or near misses\n"
-}
+// ---- Notices ----
 
 test "says once that the pages are longer than A4" with scenarios {
   (arguments, length) = each((long_page, 333), ("C4 C4 G4 G4 A4 A4 --meter 3/4 --seed 42", 300))
@@ -267,6 +282,14 @@ test "says once that the pages are longer than A4" with scenarios {
     expect ["p.svg", "k.svg"].all(
       name => length_of(read_file(name) else panic("not saved")) == length
     )
+  })
+}
+
+test "names the scale that it chose for a cadence, but not one that was given" with scenarios {
+  with_tool(() => {
+    frere_jacques = "D4 E4 F#4 D4 D4 --cadence --seed 1 --out p.svg --key k.svg"
+    expect run_command(frere_jacques) == CommandResult { stderr: scale_notice("G major") }
+    expect run_command("{frere_jacques} --scale {each("D", "G")}") == CommandResult {}
   })
 }
 
@@ -287,6 +310,8 @@ test "any page that's written has its notices, even if the key then can't be sav
   })
 }
 
+// ---- What is accepted, and what is refused ----
+
 test "takes any rhythm that stays within its bars, with commas or spaces" with scenarios {
   with_tool(() => {
     _ = saved_pages("{tune} C4 --rhythm w,w,w,w,w,w")
@@ -295,38 +320,20 @@ test "takes any rhythm that stays within its bars, with commas or spaces" with s
   })
 }
 
+test "takes either count up to 100, whatever the other is" with scenarios {
+  (echoes, near_misses) = (each(1, 99, 100), each(0, 99, 100))
+  with_tool(() => {
+    (_, key) = saved_pages("{tune} --echoes {echoes} --near-misses {near_misses} --seed 2")
+    expect key.count("class=\"echo\"") == echoes
+    expect key.count("class=\"near-miss\"") == near_misses
+  })
+}
+
 test "with a rhythm, the key marks as many as 100 echoes and 100 near misses" with scenarios {
   with_tool(() => {
     (_, key) =
       saved_pages("{tune} --rhythm e,q,e,h,e --meter 2/4 --echoes 100 --near-misses 100 --seed 4")
     expect key.count("class=\"echo\"") == 100 and key.count("class=\"near-miss\"") == 100
-  })
-}
-
-test "with --cadence, both pages show the range that was used" with scenarios {
-  (arguments, range) = each(
-    ("{tune} --seed 1 --sound t.wav", "A3-C5"),
-    ("E4 F#4 G4 B4 A4 F#4 --scale Em --meter 3/4 --seed 2", "C4-E5"),
-    ("C4 F4 E4 F4 A4 G4 --scale F --rhythm q,q.,e,q,q,q. --first-beat 4 --seed 3", "A3-D5"),
-    ("{birthday} --seed 4", "E4-G5"),                     // A step up is fewer than two down.
-    ("B4 A4 G4 A4 B4 B4 --meter 2/4 --seed 5", "C4-E5"),  // Two steps either way.
-    ("C4 D4 E4 D4 D4 --range C4-G4 --echoes 100 --near-misses 100 --seed 6", "C4-G4"),
-  )
-  with_tool(() => {
-    (worksheet, key) = saved_pages("{arguments} --cadence")
-    expect worksheet.contains(", range {range}, ") and key.contains(", range {range}, ")
-  })
-}
-
-fn scale_notice(name: Str) -> Text {
-  "echoes: --cadence walks down to the home note of {name}, the simplest major scale that fits: --scale chooses another\n"
-}
-
-test "names the scale that it chose for a cadence, but not one that was given" with scenarios {
-  with_tool(() => {
-    frere_jacques = "D4 E4 F#4 D4 D4 --cadence --seed 1 --out p.svg --key k.svg"
-    expect run_command(frere_jacques) == CommandResult { stderr: scale_notice("G major") }
-    expect run_command("{frere_jacques} --scale {each("D", "G")}") == CommandResult {}
   })
 }
 
@@ -430,12 +437,15 @@ test "a count that's out of range is told its limits, however many digits it has
   })
 }
 
-test "takes either count up to 100, whatever the other is" with scenarios {
-  (echoes, near_misses) = (each(1, 99, 100), each(0, 99, 100))
+// ---- Saving the files ----
+
+test "prints a puzzle, or saves the same one" with scenarios {
   with_tool(() => {
-    (_, key) = saved_pages("{tune} --echoes {echoes} --near-misses {near_misses} --seed 2")
-    expect key.count("class=\"echo\"") == echoes
-    expect key.count("class=\"near-miss\"") == near_misses
+    printed = run_command("{tune} --seed 7")
+    expect printed.exit_code == 0 and printed.stdout.starts_with("<svg ")
+    expect printed.stdout.contains("C major, range A3-C5, seed 7<")
+    expect run_command("c4,d4,e4,g4,d4 --seed 7 -o puzzle.svg") == CommandResult {}
+    expect read_file("puzzle.svg") == printed.stdout
   })
 }
 
