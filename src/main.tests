@@ -13,9 +13,6 @@ const birthday = "G4 G4 A4 G4 C5 B4 --rhythm e,e,q,q,q,h --meter 3/4 --first-bea
 const long_page =
   "C4 F4 E4 F4 A4 G4 --scale F --rhythm q,q.,e,q,q,q. --first-beat 4 --cadence --seed 3"
 
-const warning = "Beware of near misses, which have one wrong note."
-const chance_note = "Near misses that came about by chance are not marked."
-
 fn with_tool(scene: fn()) { scenarios.run(main, autostart: false, scene) }
 
 // Returns how long a page is in mm. It has to tell a browser to print it at that size.
@@ -148,18 +145,16 @@ test "both pages say that an echo's moves keep their sizes" with scenarios {
   })
 }
 
-test "both pages warn of the near misses that are planted by default" with scenarios {
+test "both pages warn of near misses, even if none is planted, since some come by chance"
+    with scenarios {
+  // In the second, notes 2 to 6 are D4 E4 F4 D4 E4, which is one note from the echo D4 E4 F4 A4 E4.
+  arguments = each("--seed 7", "--near-misses 0 --seed 1")
   with_tool(() => {
-    (worksheet, key) = saved_pages("{tune} --seed 7")
-    expect worksheet.contains(warning) and key.contains(warning)
-  })
-}
-
-test "warns of near misses even if none is planted, since some come by chance" with scenarios {
-  with_tool(() => {
-    // Notes 2 to 6 are D4 E4 F4 D4 E4, which is one note from the echo D4 E4 F4 A4 E4.
-    (worksheet, key) = saved_pages("{tune} --near-misses 0 --seed 1")
-    expect worksheet.contains(warning) and key.contains(warning)
+    (worksheet, key) = saved_pages("{tune} {arguments}")
+    expect [worksheet, key].all(
+      svg => svg.contains("Beware of near misses, which have one wrong note.")
+    )
+    chance_note = "Near misses that came about by chance are not marked."
     expect key.contains(chance_note) and not worksheet.contains(chance_note)
   })
 }
@@ -249,7 +244,8 @@ test "the line at the foot of either page makes both again" (lesson: Lesson) wit
   })
 }
 
-test "a seed gives the pages and the sound that it always has" with scenarios {
+test "a seed gives the sound that it always has, and the pages that were last recorded"
+    with scenarios {
   (arguments, checksums) = each(
     ("{tune} --seed 7", [876_708_221, 2_446_404_715, 2_353_707_056]),
     ("E4 F#4 G4 B4 A4 F#4 --meter 3/4 --seed 4", [3_971_817_265, 3_589_269_885, 1_362_654_402]),
@@ -400,37 +396,21 @@ test "says what's wrong with a request, and saves nothing" with scenarios {
         == CommandResult { exit_code: 2, stderr: "echoes: {message}\n" }
     }
 
-    expect run_command("{tune} --echoes 0 -o out.svg").exit_code == 2
-    expect run_command("{tune} --near-misses -1 -o out.svg").exit_code == 2
     expect read_file("out.svg") is none and read_file("k.svg") is none
   })
 }
 
-test "refuses a count above 100, and saves nothing" with scenarios {
-  with_tool(() => {
-    for (arguments, option) in [
-      ("--echoes 101 --out p.svg --key k.svg", "--echoes"),
-      ("--echoes 1 --near-misses 101", "--near-misses"),
-      ("--echoes 99999999999", "--echoes"),
-    ] {
-      refused = run_command("{tune} {arguments}")
-      expect refused.exit_code == 2 and refused.stdout == ""
-      expect refused.stderr.contains(option) and refused.stderr.contains("100")
-      expect read_file("p.svg") is none and read_file("k.svg") is none
-    }
-  })
-}
-
 test "a count that's out of range is told its limits, however many digits it has" with scenarios {
-  (option, limits, other) =
-    each(("--echoes", "1 to 100", "--near-misses 0"), ("--near-misses", "0 to 100", "--echoes 1"))
+  (option, least, other) =
+    each(("--echoes", 1, "--near-misses 0"), ("--near-misses", 0, "--echoes 1"))
+  (other_count, outputs) = (each("", other), each("", "-o p.svg --key k.svg --sound t.wav"))
   with_tool(() => {
-    for count in ["-1", "101"] + List.filled_by(42, more => "999" + "9".repeat(more)) {
-      expect run_command("{tune} {other} {option} {count} -o p.svg --key k.svg --sound t.wav")
-        == CommandResult {
-          exit_code: 2,
-          stderr: "echoes: {option} must be {limits} (see --help)\n",
-        }
+    for count in ["-1", "{least - 1}", "101"]
+        + List.filled_by(42, more => "999" + "9".repeat(more)) {
+      expect run_command("{tune} {other_count} {option} {count} {outputs}") == CommandResult {
+        exit_code: 2,
+        stderr: "echoes: {option} must be {least} to 100 (see --help)\n",
+      }
 
       expect ["p.svg", "k.svg", "t.wav"].all(name => read_file_bytes(name) is none)
     }
