@@ -1,6 +1,7 @@
 #!/usr/bin/env python3
 """Solves the built program's worksheets from their ink, and compares the key and the sound with
 that. It runs in an empty folder."""
+import dataclasses
 import math
 import os
 import pathlib
@@ -19,8 +20,58 @@ RHYTHM_ADVICE = "The rhythm is a clue, but count steps on the staff to be sure."
 LENGTHS = {1: "e", 2: "q", 3: "q.", 4: "h", 6: "h.", 8: "w"}
 
 
+@dataclasses.dataclass(kw_only=True)
+class Lesson:
+    """What to ask the program for, and what to expect of it."""
+    motif: str
+    range: str
+    is_default_range: bool = False  # If so, the range is expected and isn't typed.
+    clef: str = "treble"  # The one to expect.
+    scale: str | None = None
+    beats: int = 4
+    learned: list[str] = dataclasses.field(default_factory=ALL.copy)
+    echoes: int = 5
+    near_misses: int = 3
+    rhythm: tuple[str, int] | None = None  # The motif's bars, and its first beat.
+    backward_rhythm: tuple[str, float] | None = None  # Those to expect of a backward copy.
+    cadence: str | None = None  # Asks for a cadence, and expects these five notes.
+    has_sound: bool = False
+    seed: int = 1
+
+    def files(self):
+        return {"--out": "page.svg", "--key": "key.svg"} \
+            | ({"--sound": "tune.wav"} if self.has_sound else {})
+
+    def arguments(self):
+        words = [self.motif, "--meter", f"{self.beats}/4", "--echoes", str(self.echoes),
+                 "--near-misses", str(self.near_misses), "--seed", str(self.seed)]
+        words += ["--" + name.replace(" ", "-") for name in self.learned]
+        if not self.is_default_range:
+            words += ["--range", self.range]
+        if self.scale:
+            words += ["--scale", self.scale]
+        if self.rhythm:
+            bars, beat = self.rhythm
+            words += ["--rhythm", bars.replace("| ", ""), "--first-beat", str(beat)]
+        if self.cadence:
+            words += ["--cadence"]
+        return words + [word for pair in self.files().items() for word in pair]
+
+
 def moves(notes):
     return [b - a for a, b in zip(notes, notes[1:])]
+
+
+class Foot:
+    """The words under the music. The top row has the settings, and perhaps a footnote at its right.
+    The rows under it are the arguments that make the page again."""
+
+    def __init__(self, texts):
+        top = min(text.y for text in texts)
+        self.settings, *self.footnotes = sorted((text for text in texts if text.y == top),
+                                            key=lambda text: text.x)
+        self.rows = [text for text in texts if text.y != top]
+        self.arguments = "".join(row.text for row in self.rows)
 
 
 class Page:
@@ -30,9 +81,8 @@ class Page:
         self.melody = [note for line in self.lines for note in line.notes]
         self.words = [shape.text for shape in others if shape.text]
         music_bottom = max(shape.bottom for shape in staves[-1])
-        self.foot = sorted((shape for shape in others if shape.text
-                            and shape.y - float(shape.style["font-size"]) > music_bottom),
-                           key=lambda shape: shape.x)
+        self.foot = Foot([shape for shape in others if shape.text
+                          and shape.y - float(shape.style["font-size"]) > music_bottom])
 
 
 def solve(notes, motif):
@@ -126,25 +176,24 @@ def span(words):
 def check_warnings(page, key):
     assert all(any(WARNING in words for words in sheet.words) for sheet in (page, key))
     assert not any(CHANCE_NOTE in words for words in page.words)
-    settings, *_, note = key.foot
+    assert not page.foot.footnotes
+    [note] = key.foot.footnotes
     assert note.text == CHANCE_NOTE
-    assert span(settings)[1] < span(note)[0], "the note runs into the seed"
+    assert span(key.foot.settings)[1] < span(note)[0], "the note runs into the seed"
     assert span(note)[1] <= key.lines[-1].right, "the note runs into the margin"
 
 
-def check_line(page, key, has_sound):
-    """Types the foot's line at a shell, which has to make the same files again."""
-    _, *rows = page.foot
-    line = "".join(row.text for row in rows)
-    assert "".join(row.text for row in key.foot[1:-1]) == line
-    for above, row in zip(key.foot, key.foot[1:-1]):
+def check_foot(page, key, files):
+    """Types the foot's arguments at a shell, which has to make the same files again."""
+    arguments = page.foot.arguments
+    assert key.foot.arguments == arguments
+    for above, row in zip([key.foot.settings] + key.foot.rows, key.foot.rows):
         assert row.y - above.y > float(row.style["font-size"]) >= 12, "a row is crowded or too small"
-        assert span(row)[1] <= key.lines[-1].right, "the line runs into the margin"
+        assert span(row)[1] <= key.lines[-1].right, "a row runs into the margin"
 
-    files = {"--out": "page.svg", "--key": "key.svg"} | ({"--sound": "tune.wav"} if has_sound else {})
-    assert not any(word in line for pair in files.items() for word in pair)
+    assert not any(word in arguments for pair in files.items() for word in pair)
     outputs = " ".join(f"{option} again-{name}" for option, name in files.items())
-    subprocess.run(f'"$PROGRAM" {line} {outputs}', shell=True, check=True)
+    subprocess.run(f'"$PROGRAM" {arguments} {outputs}', shell=True, check=True)
     for name in files.values():
         assert pathlib.Path(f"again-{name}").read_bytes() == pathlib.Path(name).read_bytes()
 
@@ -166,52 +215,6 @@ def check_copies(key, beats, forward, backward):
                 == (backward if "backward" in bracket.label else forward)
 
 
-def check(typed, low, high, clef, beats, count, learned, *options, near_misses=3, rhythms=None,
-          is_default_range=False):
-    """Makes a puzzle and checks it, and returns its worksheet. `clef` is the one to expect.
-    `rhythms` has the motif's bars and first beat, and then those to expect of a backward copy."""
-    if rhythms:
-        bars, beat = rhythms[0]
-        options += ("--rhythm", bars.replace("| ", ""), "--first-beat", str(beat))
-    print(typed, low, high, beats, count, learned, *options)
-    flags = ["--" + name.replace(" ", "-") for name in learned]
-    if not is_default_range:
-        flags += ["--range", f"{low}-{high}"]
-    subprocess.run(
-        [os.environ["PROGRAM"], typed, "--meter", f"{beats}/4",
-         "--echoes", str(count), "--near-misses", str(near_misses),
-         "--out", "page.svg", "--key", "key.svg", *flags, *options],
-        check=True)
-    page, key = Page("page.svg"), Page("key.svg")
-    for sheet in page, key:
-        assert [note.name for note in sheet.motif.notes] == typed.split() == sheet.motif.captions
-        assert any(f"exactly {count} echo" in words for words in sheet.words)
-        assert [words for words in sheet.words if words in ALL] == learned
-        for staff in [sheet.motif] + sheet.lines:
-            assert staff.clef == clef and staff.signature == page.motif.signature
-        check_bars(sheet.lines, beats)
-        assert f"{RHYTHM_ADVICE if rhythms else ADVICE} {WARNING}" in sheet.words
-        if rhythms:
-            check_motif_rhythm(sheet.motif, beats, *rhythms[0])
-        assert sheet.foot[0].text.endswith(
-            f", range {low}-{high}, seed {options[options.index('--seed') + 1]}")
-
-    motif, notes = ([note.step for note in each] for each in (page.motif.notes, page.melody))
-    assert step(low) <= min(notes) and max(notes) <= step(high)
-
-    answers = {start: [name for name in names if name in learned]
-               for start, names in solve(notes, motif).items()}
-    assert len(answers) == count and all(answers.values())
-    assert key.melody == page.melody
-    assert not any(line.brackets or line.captions for line in page.lines), "answers are given away"
-    check_key(key, motif, learned, answers, near_misses)
-    if rhythms:
-        check_copies(key, beats, *rhythms)
-    check_line(page, key, "--sound" in options)
-    check_warnings(page, key)
-    return page
-
-
 def strength(samples, number):
     turn = 2 * math.pi * 440 * 2 ** ((number - 69) / 12) / 44100
     return abs(sum(sample * complex(math.cos(turn * at), math.sin(turn * at))
@@ -224,11 +227,7 @@ def key_number(name):
         + name.count("#") - name.count("b")
 
 
-def check_sound(*request, rhythms=None):
-    listen(check(*request, 2, ALL, "--sound", "tune.wav", "--seed", "1", rhythms=rhythms))
-
-
-def listen(page):
+def check_sound(page):
     """Listens for the notes that the page shows, under its clef and its key signature."""
     motif, melody = page.motif.notes, [(note.name, note.eighths) for note in page.melody]
     with wave.open("tune.wav") as sound:
@@ -243,14 +242,53 @@ def listen(page):
         assert sound.readframes(1) == b""
 
 
-def check_cadence(ending, typed, low, high, beats, seed, *options, count=5, clef="treble",
-                  learned=ALL, **settings):
-    """Checks a puzzle whose last five notes have to be `ending`, and returns its worksheet."""
-    page = check(typed, low, high, clef, beats, count, learned, "--cadence", "--seed", str(seed),
-                 *options, **settings)
+def check_cadence(page, ending):
     assert [note.name for note in page.melody[-5:]] == ending.split()
-    for name in "page.svg", "key.svg":  # The ending has no label. Only the line to type names it.
+    for name in "page.svg", "key.svg":  # The ending has no label. Only the foot's arguments name it.
         assert "cadence" not in open(name, encoding="utf-8").read().replace(" --cadence", "", 1).lower()
+
+
+def check_sheet(sheet, lesson, signature):
+    """Checks what the worksheet and the key both show."""
+    assert [note.name for note in sheet.motif.notes] == lesson.motif.split() == sheet.motif.captions
+    assert any(f"exactly {lesson.echoes} echo" in words for words in sheet.words)
+    assert [words for words in sheet.words if words in ALL] == lesson.learned
+    for staff in [sheet.motif] + sheet.lines:
+        assert staff.clef == lesson.clef and staff.signature == signature
+    check_bars(sheet.lines, lesson.beats)
+    assert f"{RHYTHM_ADVICE if lesson.rhythm else ADVICE} {WARNING}" in sheet.words
+    if lesson.rhythm:
+        check_motif_rhythm(sheet.motif, lesson.beats, *lesson.rhythm)
+    assert sheet.foot.settings.text.endswith(f", range {lesson.range}, seed {lesson.seed}")
+
+
+def check(**fields):
+    """Makes the puzzle for a Lesson with these fields, checks it, and returns its worksheet."""
+    lesson = Lesson(**fields)
+    print(*lesson.arguments())
+    subprocess.run([os.environ["PROGRAM"], *lesson.arguments()], check=True)
+    page, key = Page("page.svg"), Page("key.svg")
+    for sheet in page, key:
+        check_sheet(sheet, lesson, page.motif.signature)
+
+    motif, notes = ([note.step for note in each] for each in (page.motif.notes, page.melody))
+    low, high = lesson.range.split("-")
+    assert step(low) <= min(notes) and max(notes) <= step(high)
+
+    answers = {start: [name for name in names if name in lesson.learned]
+               for start, names in solve(notes, motif).items()}
+    assert len(answers) == lesson.echoes and all(answers.values())
+    assert key.melody == page.melody
+    assert not any(line.brackets or line.captions for line in page.lines), "answers are given away"
+    check_key(key, motif, lesson.learned, answers, lesson.near_misses)
+    check_foot(page, key, lesson.files())
+    check_warnings(page, key)
+    if lesson.rhythm:
+        check_copies(key, lesson.beats, lesson.rhythm, lesson.backward_rhythm)
+    if lesson.cadence:
+        check_cadence(page, lesson.cadence)
+    if lesson.has_sound:
+        check_sound(page)
     return page
 
 
@@ -266,79 +304,89 @@ def check_signatures():
             low, high, *typed = [letter + signature.get(letter, "") + octave
                                  for letter, octave in f"{ends} C4 D4 B3 E4 A3".split()]
             scale = home + ("m" if mode == "minor" else "")
-            page = check(" ".join(typed), low, high, clef, 2 + sharps % 3, 3, ALL,
-                         "--scale", scale, "--seed", "1")
+            page = check(motif=" ".join(typed), range=f"{low}-{high}", clef=clef, scale=scale,
+                         beats=2 + sharps % 3, echoes=3, seed=1)
             assert page.motif.signature == signature
             assert page.melody[0].name[:-1] == home == page.melody[-1].name[:-1]
             assert f"{home} {mode}, range {low}-{high}, seed 1" in page.words
 
 
-for number in range(10):
-    seed = ["--seed", str(number)]
-    check("C4 D4 E4 G4 D4", "C4", "E5", "treble", 4, 5, ALL, *seed)
-    check("Eb3 F3 G3 Ab3 Bb3", "Bb2", "C4", "bass", 2, 7, ALL, *seed)  # Backward is upside down.
-    check("E4 G4 C5 C5 G4 E4", "E4", "C5", "treble", 3, 3, ["backward"], *seed)  # A palindrome.
-    check("A4 A4 A4 A4 A4", "G4", "B4", "treble", 4, 4, ["higher", "upside down"], *seed)
-    check("C#4 D#4 E#4 D#4 B#4 A#4", "C#4", "C#5", "treble", 2, 9, ["upside down"], *seed)
-    check("C0 B9 C0 D5 A9", "C0", "B9", "treble", 3, 1, ["upside down", "backward"], *seed)
-check("C4 D4 E4 G4 D4", "A3", "C5", "treble", 4, 5, ALL, "--seed", "1", near_misses=0)
-check("C#4 D#4 E#4 G#4 D#4", "A#3", "C#5", "treble", 3, 12, ALL,  # The widest foot.
-      "--scale", "A#m", "--seed", str(2 ** 64 - 1))
-check("C#4 D#4 E#4 G#4 F#4 D#4", "A#3", "D#5", "treble", 3, 100, ALL[1:],  # The longest line to type.
-      "--scale", "A#m", "--cadence", "--seed", str(2 ** 64 - 1), near_misses=100,
-      rhythms=[("q | q. q. | q. q. | q.", 3), ("q. | q. q. | q. q. | q", 2.5)])
+for seed in range(10):
+    check(motif="C4 D4 E4 G4 D4", range="C4-E5", seed=seed)
+    check(motif="Eb3 F3 G3 Ab3 Bb3", range="Bb2-C4", clef="bass",  # Backward is upside down.
+          beats=2, echoes=7, seed=seed)
+    check(motif="E4 G4 C5 C5 G4 E4", range="E4-C5", learned=["backward"],  # A palindrome.
+          beats=3, echoes=3, seed=seed)
+    check(motif="A4 A4 A4 A4 A4", range="G4-B4", learned=["higher", "upside down"], echoes=4,
+          seed=seed)
+    check(motif="C#4 D#4 E#4 D#4 B#4 A#4", range="C#4-C#5", learned=["upside down"],
+          beats=2, echoes=9, seed=seed)
+    check(motif="C0 B9 C0 D5 A9", range="C0-B9", learned=["upside down", "backward"],
+          beats=3, echoes=1, seed=seed)
+check(motif="C4 D4 E4 G4 D4", range="A3-C5", near_misses=0)
 check_signatures()
-check_sound("G4 F#4 D4 E4 B4", "D4", "E5", "treble", 3)
-check_sound("Eb3 Fb3 Ab3 Cb4 Bb3", "Cb3", "Eb4", "bass", 4)  # Cb4 sounds as B3.
 
-LONDON_BRIDGE = ("q. e q q | q q", 1), ("q q | q q e q.", 3)
-BIRTHDAY = ("e e | q q q | h", 3), ("h | q q q | e e", 2)
-for number in range(1, 5):
-    seed = ["--seed", str(number)]
-    check("G4 A4 G4 F4 E4 F4", "C4", "D5", "treble", 4, 5, ALL, *seed, rhythms=LONDON_BRIDGE)
-    check("G4 G4 A4 G4 C5 B4", "E4", "F5", "treble", 3, 5, ALL, *seed, rhythms=BIRTHDAY)
-    check("C4 D4 E4 F4 G4", "A3", "C5", "treble", 4, 5, ["upside down", "backward"], *seed,
-          rhythms=[("e e e e h", 1), ("h e e e e", 1)])
-    check("Cb3 Db3 Eb3 Gb3 Fb3 Ab3", "Ab2", "Cb4", "bass", 4, 5, ALL, *seed,
-          rhythms=[("w | w | w | w | w | w", 1)] * 2)
-    check("C#4 D#4 E#4 G#4 B#4 A#4", "A#3", "E#5", "treble", 4, 5, ALL, *seed,
-          rhythms=[("e q. | w | h. q | e", 3), ("e | q h. | w | q. e", 4.5)])
-check_sound("G4 G4 A4 G4 C5 B4", "E4", "F5", "treble", 3, rhythms=BIRTHDAY)
+# The widest settings at the foot, and the longest arguments.
+check(motif="C#4 D#4 E#4 G#4 D#4", range="A#3-C#5", scale="A#m", beats=3, echoes=12,
+      seed=2 ** 64 - 1)
+check(motif="C#4 D#4 E#4 G#4 F#4 D#4", range="A#3-D#5", scale="A#m", beats=3,
+      learned=["upside down", "backward"], echoes=100, near_misses=100, seed=2 ** 64 - 1,
+      rhythm=("q | q. q. | q. q. | q.", 3), backward_rhythm=("q. | q. q. | q. q. | q", 2.5),
+      cadence="E#4 D#4 C#4 B#3 A#3")
 
-listen(check_cadence("G4 F4 E4 D4 C4", "C4 D4 E4 G4 D4", "A3", "C5", 4, 1, "--sound", "tune.wav",
-                     is_default_range=True))
-check_cadence("B4 A4 G4 F#4 E4", "E4 F#4 G4 B4 A4 F#4", "C4", "E5", 3, 2, "--scale", "Em",
-              is_default_range=True)
-check_cadence("C5 Bb4 A4 G4 F4", "C4 F4 E4 F4 A4 G4", "A3", "D5", 4, 3, "--scale", "F",
-              rhythms=[("q | q. e q q | q.", 4), ("q. | q q e q. | q", 3.5)], is_default_range=True)
-check_cadence("G5 F5 E5 D5 C5", "G4 G4 A4 G4 C5 B4", "E4", "G5", 3, 4, rhythms=BIRTHDAY,
-              is_default_range=True)
-check_cadence("G4 F4 E4 D4 C4", "B4 A4 G4 A4 B4 B4", "C4", "E5", 2, 5, is_default_range=True)
-check_cadence("G4 F4 E4 D4 C4", "C4 D4 E4 D4 D4", "C4", "G4", 4, 6, count=100, near_misses=100)
+# Rhythms.
+LONDON_BRIDGE = dict(motif="G4 A4 G4 F4 E4 F4",
+                     rhythm=("q. e q q | q q", 1), backward_rhythm=("q q | q q e q.", 3))
+BIRTHDAY = dict(motif="G4 G4 A4 G4 C5 B4", beats=3,
+                rhythm=("e e | q q q | h", 3), backward_rhythm=("h | q q q | e e", 2))
+for seed in range(1, 5):
+    check(**LONDON_BRIDGE, range="C4-D5", seed=seed)
+    check(**BIRTHDAY, range="E4-F5", seed=seed)
+    check(motif="C4 D4 E4 F4 G4", range="A3-C5", learned=["upside down", "backward"], seed=seed,
+          rhythm=("e e e e h", 1), backward_rhythm=("h e e e e", 1))
+    check(motif="Cb3 Db3 Eb3 Gb3 Fb3 Ab3", range="Ab2-Cb4", clef="bass", seed=seed,
+          rhythm=("w | w | w | w | w | w", 1), backward_rhythm=("w | w | w | w | w | w", 1))
+    check(motif="C#4 D#4 E#4 G#4 B#4 A#4", range="A#3-E#5", seed=seed,
+          rhythm=("e q. | w | h. q | e", 3), backward_rhythm=("e | q h. | w | q. e", 4.5))
+
+# Sounds. In the second, Cb4 sounds as B3.
+check(motif="G4 F#4 D4 E4 B4", range="D4-E5", beats=3, echoes=2, has_sound=True)
+check(motif="Eb3 Fb3 Ab3 Cb4 Bb3", range="Cb3-Eb4", clef="bass", echoes=2, has_sound=True)
+check(**BIRTHDAY, range="E4-F5", echoes=2, has_sound=True)
+
+# Cadences.
+IN_C = "G4 F4 E4 D4 C4"
+check(motif="C4 D4 E4 G4 D4", range="A3-C5", is_default_range=True, cadence=IN_C, has_sound=True)
+check(motif="E4 F#4 G4 B4 A4 F#4", range="C4-E5", is_default_range=True, scale="Em", beats=3,
+      cadence="B4 A4 G4 F#4 E4", seed=2)
+check(motif="C4 F4 E4 F4 A4 G4", range="A3-D5", is_default_range=True, scale="F",
+      rhythm=("q | q. e q q | q.", 4), backward_rhythm=("q. | q q e q. | q", 3.5),
+      cadence="C5 Bb4 A4 G4 F4", seed=3)
+check(**BIRTHDAY, range="E4-G5", is_default_range=True, cadence="G5 F5 E5 D5 C5", seed=4)
+check(motif="B4 A4 G4 A4 B4 B4", range="C4-E5", is_default_range=True, beats=2, cadence=IN_C, seed=5)
+check(motif="C4 D4 E4 D4 D4", range="C4-G4", echoes=100, near_misses=100, cadence=IN_C, seed=6)
 
 # Five notes can't settle a key, so Frère Jacques only ends on D if it's told to.
-check_cadence("D4 C4 B3 A3 G3", "D4 E4 F#4 D4 D4", "G3", "B4", 4, 1, is_default_range=True)
-check_cadence("A4 G4 F#4 E4 D4", "D4 E4 F#4 D4 D4", "B3", "B4", 4, 1, "--scale", "D",
-              is_default_range=True)
+check(motif="D4 E4 F#4 D4 D4", range="G3-B4", is_default_range=True, cadence="D4 C4 B3 A3 G3")
+check(motif="D4 E4 F#4 D4 D4", range="B3-B4", is_default_range=True, scale="D",
+      cadence="A4 G4 F#4 E4 D4")
 
 # A range that grows for the cadence, down or up, keeps its clef. One that's typed has its own.
-check_cadence("B3 A3 G3 F#3 E3", "B3 C4 D4 B3 B3", "E3", "G4", 4, 1, "--scale", "Em",
-              is_default_range=True)
-check_cadence("B3 A3 G3 F#3 E3", "B3 C4 D4 B3 B3", "E3", "G4", 4, 1, "--scale", "Em", clef="bass")
-check_cadence("G4 F4 E4 D4 C4", "A3 B3 C4 A3 A3", "F3", "G4", 4, 1, clef="bass",
-              is_default_range=True)
+check(motif="B3 C4 D4 B3 B3", range="E3-G4", is_default_range=True, clef="treble", scale="Em",
+      cadence="B3 A3 G3 F#3 E3")
+check(motif="B3 C4 D4 B3 B3", range="E3-G4", clef="bass", scale="Em", cadence="B3 A3 G3 F#3 E3")
+check(motif="A3 B3 C4 A3 A3", range="F3-G4", is_default_range=True, clef="bass", cadence=IN_C)
 
 # These endings are echoes, so they're counted and bracketed.
-check_cadence("G4 F4 E4 D4 C4", "C4 D4 E4 F4 G4", "A3", "C5", 4, 1, is_default_range=True)
-check_cadence("G4 F4 E4 D4 C4", "D4 E4 F4 G4 A4", "B3", "D5", 2, 1, is_default_range=True,
-              rhythms=[("e e e e | h", 1), ("h | e e e e", 1)])
-check_cadence("G4 F4 E4 D4 C4", "C4 D4 E4 F4 G4", "A3", "C5", 4, 1, "--scale", "C", count=1,
-              near_misses=0, is_default_range=True)
-check_cadence("G4 F4 E4 D4 C4", "C4 D4 E4 F4 G4", "A3", "C5", 4, 1, "--scale", "C",
-              learned=["higher", "upside down"], is_default_range=True,
-              rhythms=[("q q q q | w", 1), ("w | q q q q", 1)])
+RISING = dict(motif="C4 D4 E4 F4 G4", range="A3-C5", is_default_range=True, cadence=IN_C)
+check(**RISING)
+check(**RISING, scale="C", echoes=1, near_misses=0)
+check(**RISING, scale="C", learned=["higher", "upside down"],
+      rhythm=("q q q q | w", 1), backward_rhythm=("w | q q q q", 1))
+check(motif="D4 E4 F4 G4 A4", range="B3-D5", is_default_range=True, beats=2, cadence=IN_C,
+      rhythm=("e e e e | h", 1), backward_rhythm=("h | e e e e", 1))
 
 # The most that can be asked for.
-check("C4 D4 E4 G4 D4", "A3", "C5", "treble", 2, 100, ALL, "--seed", "4", near_misses=100,
-      rhythms=[("e q e | h | e", 1), ("e | h | e q e", 2.5)])
-check("C4 D4 E4 F4 G4", "A3", "E5", "treble", 4, 100, ALL, "--seed", "1", near_misses=100)
+check(motif="C4 D4 E4 G4 D4", range="A3-C5", beats=2, echoes=100, near_misses=100, seed=4,
+      rhythm=("e q e | h | e", 1), backward_rhythm=("e | h | e q e", 2.5))
+check(motif="C4 D4 E4 F4 G4", range="A3-E5", echoes=100, near_misses=100)
