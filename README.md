@@ -1,27 +1,38 @@
 # Find the Tune's Echoes
 
-Makes musical search puzzles. You type a motif of five or six notes, and it hides copies in a longer melody: moved higher, turned upside down or played backward. It draws the worksheet and the answer key as SVG, and plays the tune as WAV.
+This command makes musical search puzzles for a music class. You type a motif of five or six notes, and it hides copies of them in a longer melody. Each copy, or *echo*, wears a disguise: it's moved higher, turned upside down or played backward. The pupils have to find the echoes and name their disguises.
 
-Build it with `stet release -o out/echoes`. Then:
+The command draws the worksheet and its answer key as SVG pages, and can save the tune as a WAV file.
 
-    out/echoes C4 D4 E4 G4 D4 > puzzle.svg
-    out/echoes C4 D4 E4 G4 D4 --out puzzle.svg --key key.svg --sound tune.wav
+## Making a worksheet and its key
+
+In this folder, build the command, and then give it a motif. C4 is middle C.
+
+    stet release -o out/echoes
+    out/echoes C4 D4 E4 G4 D4 --out puzzle.svg --key key.svg
+
+Open the two files in a browser. puzzle.svg is the worksheet, which hides five echoes. key.svg is the same page, with each echo bracketed and its disguise named. Each run makes a new puzzle.
+
+These options change it, and `--help` lists them all with their defaults:
+- `--higher`, `--upside-down` and `--backward` name the disguises that the class has learned. If you name none, you get all three.
+- `--echoes` says how many echoes to hide, from 1 to 100.
+- `--near-misses` says how many copies with one wrong note to plant, from 0 to 100, however many echoes there are. The key marks those. More may come by chance, even with 0, and the key doesn't mark them, so every page warns of near misses.
+- `--range` sets the lowest and highest notes, and they decide the clef: bass if the middle of the range is below middle C, and otherwise treble. So for a class that doesn't read the bass clef, give a higher range, as in `G3 C4 C4 C4 G3 D4 --range G3-G4`.
+- `--scale` sets the key signature and the home note, and `--meter` is 2/4, 3/4 or 4/4.
+- `--sound` saves the tune. Without `--out`, the worksheet goes to standard output.
+
+This example uses most of them:
+
     out/echoes E4 F#4 G4 B4 A4 F#4 --higher --backward --echoes 4 --near-misses 2 \
-      --range D4-G5 --scale Em --meter 3/4 --seed 4 --out puzzle.svg --key key.svg
+      --range D4-G5 --scale Em --meter 3/4 --out puzzle.svg --key key.svg --sound tune.wav
 
-C4 is middle C. Name the disguises that the class has learned with `--higher`, `--upside-down` and `--backward`, or name none to get all three. Each run makes a new puzzle. `--help` lists the options and their defaults.
+The command exits with 2 for a request that it can't meet, and with 1 for a file that it can't save.
+
+## Making a puzzle again
 
 To get a puzzle again, or its key, type the line from the foot of its page after the command's name, and add the files that you want. If it takes two rows, type them as one line. A key belongs to a worksheet if they have the same line.
 
     out/echoes C4 D4 E4 G4 D4 --echoes 5 --near-misses 2 --scale C --meter 4/4 --seed 1 --key key.svg > puzzle.svg
-
-The range decides the clef: bass if its middle is below middle C, and otherwise treble. So for a class that doesn't read the bass clef, give a higher `--range`, as in `G3 C4 C4 C4 G3 D4 --range G3-G4`.
-
-A near miss is a copy with one wrong note. `--near-misses` counts those that are planted, which the key marks. More may come by chance, even with 0, and the key doesn't mark those. So every page warns of near misses.
-
-`--echoes` takes 1 to 100, and `--near-misses` takes 0 to 100, each regardless of the other.
-
-It exits with 2 for a request that it can't meet, and with 1 for a file that it can't save.
 
 ## Printing
 
@@ -66,42 +77,28 @@ If the motif is itself five notes of a scale, the ending has its shape. For `C4 
 
 ## How sure it is
 
-The proofs are about the notes, their lengths and the key's marks. They stop before those become ink or sound, and they don't say that a melody is found, or that the program can't panic. They also cover one stage at a time: reading the options, making the puzzle and marking the key. That the command passes each stage's work on unchanged is only tested.
+The proofs are about the notes, their lengths and the key's marks, and they stop before those become ink or sound. They cover one stage at a time: reading the options, making the puzzle and marking the key. They don't say that a melody is found, or that the program can't panic.
 
-**Proved:**
-- Every bar of the melody has the right number of beats, and every note has a place in a bar. With a rhythm, that's because each line is checked on every run.
-- A run of notes is recognized as an echo just when it fits a learned disguise, in steps on the staff.
-- The search for a disguise's copies finds every one that fits the range, and no other.
-- The key has one mark for each echo and each planted near miss, and no others. Every echo's mark reaches the code that draws it, and the worksheet draws no marks.
-- An echo's label names each learned disguise that fits it. A near miss's mark points to its wrong note, and says backward if its rhythm is mirrored. That the labels have the right numbers, and never name a wrong disguise, is only tested.
-- The counts and the disguises are the ones that you gave. There's a rhythm only if you gave `--rhythm`, a cadence only if you gave `--cadence`, and neither is dropped.
-- A rhythm that's accepted has a length for each note, begins inside a bar and has no note across a bar line. `--first-beat` alone is refused.
-- The default range is worked out to hold the motif, and to be at least an octave. Widening it for a cadence adds the fewest steps, downward in a tie. That the puzzle then gets exactly that range is only tested.
-- With `--cadence`, the default range always has room for the ending, and a `--range` is refused as having no room for it just when that's true.
-- Adding `--cadence` to any options, or taking it away, never changes which clef is chosen. That it's the right one for the range is only tested.
-- No melody is begun with a count outside its limits, and no file is saved until a puzzle has been made.
+**These rules are checked on every run,** before anything is written. It's proved that no puzzle passes the check if it breaks one.
+- The melody has exactly the stated number of echoes, counted in steps on the staff, and nothing else in it has the motif's shape.
+- It has as many planted near misses as you asked for, and each differs from an echo by one note.
+- Every note is in the range. At least two notes come between any two echoes or planted near misses, and no move outside them is wider than a third.
+- With a rhythm, every bar has the right number of beats. Each echo and planted near miss has the motif's lengths and place in the bar, mirrored if it's backward.
+- With `--cadence`, the last five notes go down by step to the home note, which is a bar long.
 
-**Checked on every run,** before anything is written. It's proved that a puzzle passes the check only if all of these hold:
-- The melody has exactly the stated number of echoes. Disguises that make identical notes count as one.
-- No other run of notes has the motif's shape, at any height, either way up or in either direction.
-- Every note is in the range.
-- It has as many planted near misses as were asked for, and each differs from an echo by one note.
-- There are at least two notes between any two echoes or planted near misses, so none overlap and none is counted twice.
-- The gaps are singable: no move is wider than a third, except within an echo or a planted near miss.
-- With a rhythm, each echo and planted near miss has the motif's lengths and place in the bar, mirrored if the key calls it backward.
-- With `--cadence`, the last five notes go down by step to the home note, and the last is a bar long.
+**These are proved:**
+- Without a rhythm, every bar has the right number of beats.
+- The key has one mark for each echo and planted near miss, and no others, and the worksheet has none. An echo's label names each learned disguise that fits it, and a near miss's mark points to its wrong note.
+- The counts and the disguises are the ones that you gave, and a rhythm or a cadence is never dropped or added. A rhythm that's accepted has a length for each note, and no note across a bar line.
+- `--cadence` never changes which clef is chosen. The default range always has room for the ending, and a `--range` is refused for lack of that room just when it has none.
 
-**Only tested:**
-- That a melody is found. For every motif in a range of two or three notes, with one disguise and the default counts, a model says whether it has to be refused. With several disguises, only examples are tried there. In wider ranges, generated motifs are tried, and ones with wide leaps whose shape overlaps itself.
-- That every rhythm can be set in lines, with easy notes in between and no more crowding than without a rhythm, and that nine seeds in ten fit A4 for the two tunes above.
-- That the disguises take turns, that each echo and near miss stays on one line, and that the melody begins and ends at home.
-- That a melody with a cadence is found, that a scale that was chosen for it is named, and what happens when the ending has the motif's shape.
-- That the notes, the range, the scale, the meter, the rhythm and its first beat are the ones that you typed.
-- Which note is a scale's home. Everything that's proved or checked about the cadence relies on that.
-- That every valid count and rhythm is accepted, and each refusal's message and exit code.
-- That the line at the foot makes the same pages and sound again.
-- That every page has the warning and the seed, that the legend's words fit just the echoes, and that only the key has the note on near misses that come by chance.
-- That a seed gives the same melody, marks and sound as in earlier versions, and the pages that were last recorded, for a few requests, and that two of the longest melodies fit in a WAV file.
-- That every page gives its own size, and that a long one is reported. test/printing.py prints pages of up to 6 m with Chromium, and is skipped if that isn't installed.
-- Saving the files: that the worksheet, the key and the sound each go where you asked, and that no output replaces another or runs into it.
-- The drawing and the sound, including that every mark shows over the right notes. test/solve.py reads the finished pages from the shapes of their ink: the clef, the key signature, each note's pitch and length, the beams and bar lines, and the key's brackets, labels and rings. It solves the worksheet, and compares the key and the sound with that. It doesn't measure letters, apart from estimates at the foot of the key, including the line to type, and under a motif that has a rhythm, so elsewhere it wouldn't notice words that run into each other. It needs Python 3.10 or later.
+**These are only tested:**
+- A melody is found, and can be set in lines. In a range of two or three notes, every motif is tried with one disguise and the default counts, but only examples are tried with several.
+- The notes, the range, the scale, the meter and the rhythm are the ones that you typed, or the defaults. The scale has the right home note, which all of the above about the cadence relies on, and the clef suits the range.
+- The disguises take turns, each copy stays on one line, and the melody begins and ends at home. The key's labels have the right numbers, and name no wrong disguise.
+- The pages and the sound show the puzzle that was made, and the legend's words fit just the echoes. test/solve.py reads the pages from their ink, solves the worksheet, and compares the key and the sound with that. It only estimates the width of words, at the foot and under a motif that has a rhythm, so elsewhere it wouldn't notice words that run together.
+- The line at the foot makes the same files again, and a few recorded seeds give the same melody, marks and sound as in earlier versions.
+- The command passes each stage's work on unchanged, and each file goes where you asked without replacing another output. Valid requests are accepted, and the refusals, notices and exit codes are right.
+- A page prints at its own size, which test/printing.py tries up to 6 m. That test is skipped if Chromium isn't installed.
+
+To run the proofs and the tests, use `stet prove --thorough` and `stet test --thorough --scripts`. The scripts need Python 3.10 or later.
