@@ -14,8 +14,8 @@ pub fn for_request(request: Request) -> Ending? {
   octaves = cadence.within(request.range.low, request.range.high, request.scale)
     .filter_map(notes => cadence_figure(notes, request))
 
-  // Any octave gives the same disguise. They all have one shape, so they're all higher or all
-  // upside down. Only one can be backward, and that comes first only if no other is an echo.
+  // Any octave would give the same disguise. They all have one shape, so if one is higher or upside
+  // down, they all are. Backward is listed after those two, and fits just one octave.
   lowest = try octaves.first()
   disguise = request.disguises_of(lowest.notes).first()
   :cadence(octaves, disguise)
